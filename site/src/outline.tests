@@ -1,0 +1,43 @@
+type Coordinate = Int where -20 <= it <= 20
+
+fn ring(corners: [(Int, Int)]) -> Outline {
+  Outline { corners: corners.map(((x, y)) => Point { x, y }) }
+}
+
+fn square() -> Outline { ring([(0, 0), (10, 0), (10, 10), (0, 10)]) }
+
+test "a diamond contains the points that its equation says" (x: Coordinate, y: Coordinate) {
+  diamond = ring([(0, -15), (15, 0), (0, 15), (-15, 0)])
+  reach = x.abs() + y.abs()
+  if reach != 15 { expect diamond.contains(Point { x, y }) == (reach < 15) }
+}
+
+test "a bay is outside the outline that curves around it" {
+  horseshoe = ring([(0, 0), (3, 0), (3, 6), (6, 6), (6, 0), (9, 0), (9, 9), (0, 9)])
+  expect horseshoe.contains(Point { x: 1, y: 3 }) and horseshoe.contains(Point { x: 8, y: 3 })
+  expect not horseshoe.contains(Point { x: 5, y: 3 })
+}
+
+test "a cut keeps what's on the line's right" {
+  north = Line { through: Point { x: 7, y: 0 }, along: Point { y: -1 } }
+  expect square().right_of(north) == ring([(7, 0), (10, 0), (10, 10), (7, 10)])
+  expect square().right_of(north.reversed()).area() == 70
+}
+
+test "a cut through two corners leaves a triangle" {
+  diagonal = Line { through: Point {}, along: Point { x: 1, y: 1 } }
+  expect square().right_of(diagonal) == ring([(0, 0), (10, 10), (0, 10)])
+}
+
+test "a cut that misses leaves everything or nothing" {
+  east = Line { through: Point { y: -5 }, along: Point { x: 1 } }
+  expect square().right_of(east) == square()
+  nothing = square().right_of(east.reversed())
+  expect nothing.area() == 0 and not nothing.contains(Point {}) and nothing.middle() == Point {}
+}
+
+test "rounding a square gives an octagon with the same middle" {
+  octagon = ring([(0, 0), (8, 0), (8, 8), (0, 8)]).rounded()
+  expect (octagon.corners.size, octagon.area()) == (8, 56)
+  expect octagon.middle() == Point { x: 4, y: 4 }
+}
