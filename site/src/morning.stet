@@ -1,0 +1,163 @@
+// One morning's drift. In each tick, sheets catch loose stones, split at stones that overload them,
+// ground on land, and then push the stones that they hold.
+import ./outline { Outline }
+import ./point { Line, Point }
+import ./pond { Pond }
+import ./sheet { Sheet }
+import ./stone { Stone, is_short }
+import ./wind { Wind, ticks_a_morning }
+
+pub type Strength = Int where 0 <= it <= 1000
+
+// What one night's frost leaves on the pond.
+pub data Ice { strength: Strength, sheets: List<Outline> }
+
+pub type Tick = Int where 0 <= it <= ticks_a_morning
+
+// The sun takes half of the ice's strength between dawn and noon.
+pub fn strength_at(tick: Tick, at_dawn: Strength) -> Int {
+  at_dawn - at_dawn * tick / (2 * ticks_a_morning)
+}
+
+pub fn load_on(stone: Stone, wind: Wind) -> Int { stone.weight * wind.force }
+
+// Stones are named by their positions in the morning's list.
+pub data Split { tick: Tick, stone: Int, at: Point, load: Int, strength: Int }
+pub data Grounding { tick: Tick, stones: List<Int> }
+
+pub type Morning {
+  pub readonly wind: Wind,
+  pub readonly strength_at_dawn: Strength,
+  pub readonly tick: Tick,
+  pub readonly sheets: List<Sheet>,
+  pub readonly stones: List<Stone>,
+  // For each stone, the sheet that holds it. There's room for only one.
+  pub readonly holders: List<Int?>,
+  pub readonly splits: List<Split>,
+  pub readonly groundings: List<Grounding>,
+}
+  claim @holders.size == @stones.size
+  claim every holder in @holders {
+    if holder is some(sheet) { 0 <= sheet < @sheets.size }
+  }
+
+pub fn Morning.new(stones: [Stone], ice: Ice, wind: Wind) -> Morning {
+  claim result.stones == stones and result.wind == wind
+
+  var morning = Morning {
+    wind,
+    strength_at_dawn: ice.strength,
+    tick: 0,
+    sheets: ice.sheets.map(outline => Sheet { outline }),
+    stones,
+    holders: stones.map(_ => none),
+    splits: [],
+    groundings: [],
+  }
+
+  morning.catch_loose_stones()
+  morning
+}
+
+pub fn Morning.is_over(self) -> Bool { @tick == ticks_a_morning }
+pub fn Morning.strength(self) -> Int { strength_at(@tick, @strength_at_dawn) }
+
+// The sheet that holds a stone, unless that has grounded.
+pub fn Morning.pusher_of(self, stone: Int) -> Int? {
+  sheet = try @holders[stone]
+  if @sheets[sheet].is_aground { none } else { sheet }
+}
+
+pub fn Morning.step_of(self, sheet: Int) -> Point { @wind.step(@sheets[sheet].veer) }
+
+pub fn Morning.advance(edit self, pond: Pond) {
+  if @is_over() { return }
+  @catch_loose_stones()
+  while @most_overloaded() is some(stone) { @split_at(stone) }
+  @ground_sheets(pond)
+  @push()
+}
+
+pub fn Morning.finish(edit self, pond: Pond) {
+  for _ in 0..ticks_a_morning { @advance(pond) }
+}
+
+// Thin sheets can ride over one another, and a stone stays with the one that had it first.
+fn Morning.catch_loose_stones(edit self) {
+  for index, stone in @stones {
+    if @holders[index] is not none { continue }
+    @holders[index] = @sheets.find_where(it => not it.is_aground and it.outline.contains(stone.at))
+  }
+}
+
+// How far the load on a stone is over the strength of the ice. Ice at rest puts no load on it.
+fn Morning.excess_at(self, stone: Int) -> Int {
+  if @pusher_of(stone) is none { 0 } else { load_on(@stones[stone], @wind) - @strength() }
+}
+
+// A tie goes to the stone that's first in the list.
+fn Morning.most_overloaded(self) -> Int? {
+  var worst: Int? = none, worst_excess = 0
+  for stone in 0..@stones.size {
+    excess = @excess_at(stone)
+    if excess > worst_excess {
+      worst = stone
+      worst_excess = excess
+    }
+  }
+
+  worst
+}
+
+// The crack runs through the stone, the way that the sheet was going. The left piece takes the
+// sheet's place in the list, and the right piece goes at the end.
+fn Morning.split_at(edit self, stone: Int) {
+  sheet = @pusher_of(stone) else panic("only a moving sheet can be overloaded")
+  at = @stones[stone].at
+  load = load_on(@stones[stone], @wind)
+  @splits.push(Split { tick: @tick, stone, at, load, strength: @strength() })
+
+  crack = Line { through: at, along: @step_of(sheet) }
+  (left, right) = @sheets[sheet].split_along(crack)
+  @sheets[sheet] = left
+  @sheets.push(right)
+  @holders[stone] = none
+  for index, other in @stones {
+    if @holders[index] == sheet and crack.side_of(other.at) >= 0 {
+      @holders[index] = @sheets.size - 1
+    }
+  }
+}
+
+fn Morning.ground_sheets(edit self, pond: Pond) {
+  for sheet in 0..@sheets.size {
+    if @sheets[sheet].is_aground { continue }
+    if pond.grounds(@sheets[sheet].outline.shifted(@step_of(sheet))) {
+      @sheets[sheet].is_aground = true
+      @groundings.push(Grounding { tick: @tick, stones: @held_by(sheet) })
+    }
+  }
+}
+
+fn Morning.held_by(self, sheet: Int) -> List<Int> {
+  var held = List<Int>()
+  for stone, holder in @holders {
+    if holder == sheet { held.push(stone) }
+  }
+
+  held
+}
+
+fn Morning.push(edit self) {
+  for stone in 0..@stones.size {
+    if @pusher_of(stone) is some(sheet) { @stones[stone].slide(@step_of(sheet)) }
+  }
+
+  for edit sheet in @sheets {
+    if not sheet.is_aground {
+      sheet.outline = sheet.outline.shifted(@wind.step(sheet.veer))
+    }
+  }
+
+  @tick += 1
+}
