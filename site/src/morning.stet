@@ -4,7 +4,7 @@ import ./outline { Outline }
 import ./point { Line, Point }
 import ./pond { Pond }
 import ./sheet { Sheet }
-import ./stone { Stone, is_short }
+import ./stone { Stone }
 import ./wind { Wind, ticks_a_morning }
 
 pub type Strength = Int where 0 <= it <= 1000
@@ -71,19 +71,55 @@ pub fn Morning.pusher_of(self, stone: Int) -> Int? {
 pub fn Morning.step_of(self, sheet: Int) -> Point { @wind.step(@sheets[sheet].veer) }
 
 pub fn Morning.advance(edit self, pond: Pond) {
-  if @is_over() { return }
+  proved require not @is_over()
+  claim @tick == old @tick + 1 and @wind == old @wind and @stones.size == old @stones.size
+
+  // A stone takes one step with the sheet that pushes it, and otherwise stays where it is.
+  claim every i, before in old @stones { has_followed(self, i, before) }
+
+  // Ice never drags a stone that's too much for it.
+  claim every i, before in old @stones {
+    @stones[i].at == before.at or before.weight * @wind.force <= old @strength()
+  }
+
   @catch_loose_stones()
-  while @most_overloaded() is some(stone) { @split_at(stone) }
+  while @most_overloaded() is some(stone) {
+    decreases @holders.count(holder => holder is not none)
+
+    @split_at(stone)
+  }
+
   @ground_sheets(pond)
   @push()
 }
 
+spec fn has_followed(morning: Morning, stone: Int, before: Stone) -> Bool {
+  now = morning.stones[stone]
+  match morning.holders[stone] {
+    some(sheet) if not morning.sheets[sheet].is_aground => now.at
+        == before.at.plus(morning.wind.step(morning.sheets[sheet].veer))
+      and now.trail == before.trail + [now.at]
+    else => now == before
+  }
+}
+
 pub fn Morning.finish(edit self, pond: Pond) {
-  for _ in 0..ticks_a_morning { @advance(pond) }
+  claim terminates
+  claim @is_over() and @wind == old @wind and @stones.size == old @stones.size
+
+  while not @is_over() { @advance(pond) }
 }
 
 // Thin sheets can ride over one another, and a stone stays with the one that had it first.
 fn Morning.catch_loose_stones(edit self) {
+  claim identical(self, Morning { ..old self, holders: @holders })
+  claim every i, holder in old @holders { holder is none or @holders[i] == holder }
+  claim every i, holder in old @holders {
+    if holder is none and @holders[i] is some(sheet) {
+      @sheets[sheet].outline.contains(@stones[i].at)
+    }
+  }
+
   for index, stone in @stones {
     if @holders[index] is not none { continue }
     @holders[index] = @sheets.find_where(it => not it.is_aground and it.outline.contains(stone.at))
@@ -97,8 +133,19 @@ fn Morning.excess_at(self, stone: Int) -> Int {
 
 // A tie goes to the stone that's first in the list.
 fn Morning.most_overloaded(self) -> Int? {
+  claim match result {
+    some(stone) => is_worst(self, stone)
+    none => every stone in 0..@stones.size { @excess_at(stone) <= 0 }
+  }
+
   var worst: Int? = none, worst_excess = 0
   for stone in 0..@stones.size {
+    invariant every earlier in 0..stone { @excess_at(earlier) <= worst_excess }
+    invariant match worst {
+      some(found) => 0 <= found < stone and @excess_at(found) == worst_excess > 0
+      none => worst_excess == 0
+    }
+
     excess = @excess_at(stone)
     if excess > worst_excess {
       worst = stone
@@ -109,9 +156,28 @@ fn Morning.most_overloaded(self) -> Int? {
   worst
 }
 
+// The stone's load is over the strength of a moving sheet, and no stone of that sheet is further
+// over.
+spec fn is_worst(morning: Morning, stone: Int) -> Bool {
+  if not (0 <= stone < morning.stones.size) { return false }
+  sheet = morning.holders[stone] else return false
+  excess = morning.stones[stone].weight * morning.wind.force - morning.strength()
+  not morning.sheets[sheet].is_aground and excess > 0 and every i, other in morning.stones {
+    if morning.holders[i] == sheet {
+      other.weight * morning.wind.force - morning.strength() <= excess
+    }
+  }
+}
+
 // The crack runs through the stone, the way that the sheet was going. The left piece takes the
 // sheet's place in the list, and the right piece goes at the end.
 fn Morning.split_at(edit self, stone: Int) {
+  proved require is_worst(self, stone)
+  claim identical(self, Morning { ..old self, sheets: @sheets, holders: @holders, splits: @splits })
+
+  // The sheet lets go of that stone, and of no other.
+  claim every i, holder in old @holders { (@holders[i] is none) == (holder is none or i == stone) }
+
   sheet = @pusher_of(stone) else panic("only a moving sheet can be overloaded")
   at = @stones[stone].at
   load = load_on(@stones[stone], @wind)
@@ -130,6 +196,15 @@ fn Morning.split_at(edit self, stone: Int) {
 }
 
 fn Morning.ground_sheets(edit self, pond: Pond) {
+  claim identical(self, Morning { ..old self, sheets: @sheets, groundings: @groundings })
+  claim @sheets.size == old @sheets.size
+
+  // A sheet grounds just when its next step would touch land, and then stays aground.
+  claim every i, sheet in old @sheets {
+    @sheets[i].is_aground
+      == (sheet.is_aground or pond.grounds(sheet.outline.shifted(@wind.step(sheet.veer))))
+  }
+
   for sheet in 0..@sheets.size {
     if @sheets[sheet].is_aground { continue }
     if pond.grounds(@sheets[sheet].outline.shifted(@step_of(sheet))) {
@@ -149,6 +224,28 @@ fn Morning.held_by(self, sheet: Int) -> List<Int> {
 }
 
 fn Morning.push(edit self) {
+  proved require not @is_over()
+  claim identical(self, Morning {
+    ..old self,
+    sheets: @sheets,
+    stones: @stones,
+    tick: old @tick + 1,
+  })
+
+  claim @sheets.size == old @sheets.size
+  claim every i, before in old @stones { has_followed(self, i, before) }
+
+  // The ice moves by the same step as its stones.
+  claim every i, sheet in old @sheets {
+    step = @wind.step(sheet.veer)
+    @sheets[i]
+      == if sheet.is_aground {
+        sheet
+      } else {
+        Sheet { ..sheet, outline: sheet.outline.shifted(step) }
+      }
+  }
+
   for stone in 0..@stones.size {
     if @pusher_of(stone) is some(sheet) { @stones[stone].slide(@step_of(sheet)) }
   }

@@ -26,7 +26,7 @@ test "a morning with no ice, or no stones, passes quietly" {
 
 test "nothing moves after noon" {
   var morning = blown_east(1, [pebble(0, 0)], one_sheet(40))
-  morning.advance(wide_pond())
+  morning.finish(wide_pond())
   expect places(morning) == [place(4, 0)]
 }
 
