@@ -106,6 +106,7 @@ spec fn has_followed(morning: Morning, stone: Int, before: Stone) -> Bool {
 pub fn Morning.finish(edit self, pond: Pond) {
   claim terminates
   claim @is_over() and @wind == old @wind and @stones.size == old @stones.size
+  claim every i, before in old @stones { @stones[i].trail.starts_with(before.trail) }
 
   while not @is_over() { @advance(pond) }
 }
