@@ -1,0 +1,56 @@
+import random
+import ./frost { Climate, freeze }
+import ./landscape { new_pond, new_stones }
+import ./likeness { Likeness, compare }
+import ./point { Point }
+import ./ranger { watch_season }
+import ./season { Playa, Season, nights }
+import ./stone { Stone }
+import ./wind { Heading }
+
+// The ranger draws every stone but the first `unsketched` pebbles.
+pub data Recipe {
+  seed: Int,
+  pebbles: Int,
+  boulders: Int = 0,
+  bars: Int = 0,
+  unsketched: Int = 0,
+  climate: Climate,
+}
+
+// The sketch is drawn from a season that really happened, so it can always be matched.
+pub data Puzzle { answer: Season, sketched: List<Int> }
+
+pub fn Puzzle.new(recipe: Recipe) -> Puzzle {
+  var rng = random.new(recipe.seed)
+  pond = new_pond(edit rng, recipe.bars)
+  stones = new_stones(edit rng, recipe.pebbles, recipe.boulders)
+  ice = List.filled_by(nights, _ => freeze(edit rng, pond, recipe.climate))
+  sketched = List.filled_by(stones.size - recipe.unsketched, i => recipe.unsketched + i)
+  Puzzle { answer: watch_season(edit rng, Playa { pond, stones, ice }, sketched), sketched }
+}
+
+pub fn Puzzle.sketched_trail(self, stone: Int) -> [Point] { @answer.stones()[stone].trail }
+
+pub data Mark { key name: Text, likeness: Likeness }
+
+// A mark for each stone that's in the sketch.
+pub fn Puzzle.marks(self, stones: [Stone]) -> List<Mark> {
+  @sketched.map(i => Mark {
+    name: stones[i].name,
+    likeness: compare(stones[i].trail, @sketched_trail(i)),
+  })
+}
+
+// Nights count from 0.
+pub type Hint = went_astray(night: Int) | blow_toward(Heading)
+
+pub fn Puzzle.hint(self, season: Season) -> Hint? {
+  for night, morning in season.mornings {
+    seen = @answer.mornings[night]
+    if @sketched.any(i => morning.stones[i].at != seen.stones[i].at) { return :went_astray(night) }
+  }
+
+  tonight = try @answer.mornings.get(season.mornings.size)
+  :blow_toward(tonight.wind.heading)
+}

@@ -1,0 +1,23 @@
+import ./wind { Wind }
+
+fn busy_recipe(seed: Int) -> Recipe {
+  Recipe { seed, pebbles: 5, boulders: 2, bars: 1, unsketched: 3, climate: Climate { pieces: 4 } }
+}
+
+test "the ranger's winds match the sketch" {
+  puzzle = Puzzle(busy_recipe(each(0..12)))
+  marks = puzzle.marks(Season(puzzle.answer.playa, winds: puzzle.answer.winds()).stones())
+  expect marks.map(mark => mark.name) == ["Diane", "Edith", "June", "Karen"]
+  expect marks.all(mark => mark.likeness.is_perfect())
+}
+
+test "a hint gives tonight's heading, until a night has gone astray" {
+  puzzle = Puzzle(busy_recipe(1))
+  winds = puzzle.answer.winds()
+  var season = Season(puzzle.answer.playa, winds: winds[..1])
+  expect puzzle.hint(season) == some(:blow_toward(winds[1].heading))
+  season.blow(Wind { ..winds[1], heading: winds[1].heading.turned(8) })
+  season.blow(winds[2])
+  expect puzzle.hint(season) == some(:went_astray(1))
+  expect puzzle.hint(puzzle.answer) is none
+}
