@@ -17,7 +17,8 @@ fn animate(canvas: HTMLCanvasElement) {
     now = await Window.next_frame()
     paint_scene(canvas, mud, Scene {
       pond: @puzzle.answer.playa.pond,
-      daylight: 0.0,
+      morning: @puzzle.answer.mornings[1],
+      daylight: min(now / 5000.0, 1.0),
       seconds: now / 1000.0,
     })
   }

@@ -5,9 +5,9 @@ import ./brush { Pen, add_line, add_outline, fill, stroke }
 import ./frame { Spot, height, horizon, jitter, noise, top, west, width }
 import ./light { Shades }
 
-const sunlight = Shades { night: (70, 80, 132), dawn: (250, 196, 178), noon: (255, 255, 255) }
-const far_water = Shades { night: (30, 48, 98), dawn: (196, 140, 146), noon: (132, 178, 208) }
-const near_water = Shades { night: (12, 24, 58), dawn: (70, 88, 146), noon: (70, 128, 170) }
+const sunlight = Shades { night: (58, 74, 142), dawn: (250, 206, 200), noon: (255, 255, 255) }
+const far_water = Shades { night: (24, 44, 98), dawn: (170, 124, 156), noon: (132, 178, 208) }
+const near_water = Shades { night: (8, 20, 56), dawn: (48, 76, 142), noon: (70, 128, 170) }
 
 // This has thousands of cracks, so the scene paints it once and keeps it.
 pub fn paint_mud(pen: Pen) {
@@ -56,7 +56,7 @@ pub fn paint_water(pen: Pen, pond: Pond, daylight: F64, depth: F64) {
   pen.begin_path()
   add_outline(pen, pond.shore)
   for bar in pond.bars { add_outline(pen, bar) }
-  for damp in [4.0, 2.4, 1.0] { stroke(pen, "rgb(70 44 24 / {0.025 + 0.06 * depth})", damp) }
+  for damp in [4.0, 2.4, 1.0] { stroke(pen, "rgb(20 14 24 / {0.025 + 0.06 * depth})", damp) }
   pen.fill_style = "rgb(150 110 66 / 0.13)"
   pen.fill(fill_rule: :evenodd)
 
