@@ -1,6 +1,38 @@
 @import "stet/look";
 
-/* The build works out the page's colors from this one. `stet doc PAGE-PARTS.look` has the other settings, and the classes. */
-@palette { color: #2a5bd7 }
+@palette { color: #f2b264; gray: cool }
 
-#pond { display: block; width: 800px; aspect-ratio: 114 / 92 }
+:root {
+  --radius: 10px;
+  --font-heading: "Iowan Old Style", "Palatino Linotype", Palatino, Georgia, "Liberation Serif", serif;
+  --night: #0b0f20;
+  --panel: #151b33;
+  --line: #2a3357;
+  --soft: #a3aed0;
+  --amber: #f5bd74;
+}
+
+html, body { background: var(--night) }
+
+h1, h2, h3 { font-family: var(--font-heading); font-weight: 500; letter-spacing: 0 }
+
+/* The pond is as large as the window's height allows, and the rest fits around it. */
+.page {
+  --side: 380px;
+  --stage: max(560px, (100dvh - 168px) * 114 / 92);
+  max-width: calc(var(--stage) + var(--side) + 48px);
+  margin-inline: auto;
+  padding: 0 16px 16px;
+  background: none;
+}
+
+.page > header { display: flex; align-items: center; gap: 4px; min-height: 56px }
+.page h1 { margin-inline-end: auto; font-size: 1.55rem; color: #f6ead6; white-space: nowrap }
+
+main {
+  display: grid;
+  grid-template: "stage side" auto "nights side" 1fr / minmax(0, 1fr) var(--side);
+  gap: 12px 16px;
+}
+
+.panel { padding: 14px; border: 1px solid var(--line); border-radius: 14px; background: var(--panel) }

@@ -1,10 +1,40 @@
-import test_tabs { css, open_tab, wait }
+import test_tabs { wait }
+import ./pages { color_on_pond, open_game, play, text_of }
+import ./rules/wind { Wind }
 
-test "the pond is painted darker and bluer than the mud around it" with test_tabs {
-  tab = open_tab("/")
-  wait(100ms)
-  box = tab.bounding_box(css("#pond"))
-  water = tab.color_at(css("#pond"), box.width / 8.0, box.height / 2.0)
-  mud = tab.color_at(css("#pond"), 5.0, box.height - 5.0)
+with test_tabs
+
+test "the pond is painted darker and bluer than the mud around it" {
+  tab = open_game()
+  water = color_on_pond(tab, -44.0, 0.0)
+  mud = color_on_pond(tab, -55.0, 37.0)
   expect water.b > 2 * water.r and mud.r > water.r
+}
+
+test "the buttons turn the wind around the compass, and keep its force from 1 to 6" {
+  tab = open_game()
+  for _ in 0..5 { tab.click("Turn left") }
+  tab.click("Weaker")
+  expect text_of(tab, "output > *") == "Toward NNW | north-northwest | Force 1 | drifts 4 m"
+  expect tab.is_disabled("Weaker")
+  for _ in 0..5 { tab.click("Stronger") }
+  expect text_of(tab, "#force > *") == "Force 6 | drifts 24 m" and tab.is_disabled("Stronger")
+}
+
+test "a morning plays out, and then the next night falls" {
+  tab = open_game()
+  tab.double_click("Let it blow")
+  wait(5s)
+  expect tab.is_visible("Morning 1 of 5") and tab.is_disabled("Turn left")
+  wait(2s)
+  expect tab.is_visible("Night 2 of 5") and tab.is_enabled("Turn left")
+}
+
+test "after five nights the pond dries" {
+  tab = open_game()
+  play(tab, List.filled(5, Wind { heading: :e, force: 2 }))
+  wait(2s)
+  expect tab.is_visible("The pond has dried")
+  bed = color_on_pond(tab, -44.0, 0.0)
+  expect bed.r > bed.b
 }

@@ -61,6 +61,13 @@ pub fn stroke(pen: Pen, color: Str, width: F64) {
   pen.stroke()
 }
 
+pub fn faded(pen: Pen, opacity: F64, paint: fn()) {
+  if opacity <= 0.0 { return }
+  pen.global_alpha = opacity
+  paint()
+  pen.global_alpha = 1
+}
+
 // Browsers lay out tiny fonts badly, so text is set at 20 pixels and scaled down to `size`.
 pub fn write(
   pen: Pen,

@@ -2,14 +2,30 @@
 import browser
 import ../rules/morning { Morning }
 import ../rules/pond { Pond }
-import ./brush { Pen, fit, look_at }
+import ./brush { Pen, faded, fit, look_at }
 import ./frame { Spot, height, spot_of, top, west, width }
 import ./ground { paint_mud, paint_sunlight, paint_water }
 import ./ice { paint_sheet }
+import ./mood { Mood }
 import ./sky { paint_sky }
 import ./stones { paint_stone, paint_trail }
 
-pub data Scene { pond: read Pond, morning: read Morning, daylight: F64, seconds: F64 }
+// The morning is `lead` ticks ahead of the picture, which lets things glide between ticks.
+pub data Scene { pond: read Pond, morning: read Morning, lead: F64, mood: Mood, seconds: F64 }
+
+// How far a sheet is drawn behind where the morning has it.
+fn Scene.lag_of(self, sheet: Int) -> Spot {
+  if @morning.sheets[sheet].is_aground {
+    Spot {}
+  } else {
+    spot_of(@morning.step_of(sheet)) * -@lead
+  }
+}
+
+fn Scene.stone_spot(self, stone: Int) -> Spot {
+  at = spot_of(@morning.stones[stone].at)
+  if @morning.pusher_of(stone) is some(sheet) { at + @lag_of(sheet) } else { at }
+}
 
 const corner = Spot { x: west, y: top }
 
@@ -21,17 +37,22 @@ pub fn paint_scene(canvas: HTMLCanvasElement, mud: HTMLCanvasElement, scene: Sce
   pen.draw_image(mud, 0, 0)
   look_at(pen, corner, width)
   pixel = width / F64(max(canvas.client_width, 1))
-  daylight = scene.daylight
+  daylight = scene.mood.daylight
 
   paint_sunlight(pen, daylight)
-  paint_water(pen, scene.pond, daylight, 1.0)
+  paint_water(pen, scene.pond, daylight, scene.mood.water)
   paint_sky(pen, daylight, scene.seconds)
-  for stone in scene.morning.stones { paint_trail(pen, stone, spot_of(stone.at), daylight) }
-  for sheet in scene.morning.sheets {
-    paint_sheet(pen, sheet.outline, Spot {}, sheet.is_aground, daylight)
+  for i, stone in scene.morning.stones { paint_trail(pen, stone, scene.stone_spot(i), daylight) }
+  faded(pen, scene.mood.ice, () => paint_ice(pen, scene))
+  for i, stone in scene.morning.stones {
+    paint_stone(pen, stone, scene.stone_spot(i), daylight, pixel)
   }
+}
 
-  for stone in scene.morning.stones { paint_stone(pen, stone, spot_of(stone.at), daylight, pixel) }
+fn paint_ice(pen: Pen, scene: Scene) {
+  for i, sheet in scene.morning.sheets {
+    paint_sheet(pen, sheet.outline, scene.lag_of(i), sheet.is_aground, scene.mood.daylight)
+  }
 }
 
 fn repaint_mud(mud: HTMLCanvasElement, like: HTMLCanvasElement) {

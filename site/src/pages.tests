@@ -1,0 +1,40 @@
+// Steps that the page tests share.
+import test_tabs { BrowserTab, TestColor, css, open_blank_tab, wait }
+import ./paint/frame
+import ./rules/wind { Wind }
+
+// Frames are few, since each one has to be painted.
+pub fn open_game(address: Str = "/") -> BrowserTab {
+  tab = open_blank_tab()
+  tab.set_frame_rate(4)
+  tab.visit(address)
+  wait(500ms)
+  tab
+}
+
+pub fn text_of(tab: BrowserTab, selector: Str) -> Text { tab.texts(css(selector)).join(" | ") }
+
+pub fn aim(tab: BrowserTab, wind: Wind) {
+  while text_of(tab, "#heading b") != "Toward {wind.heading.label}" { tab.click("Turn right") }
+  while text_of(tab, "#force b") < "Force {wind.force}" { tab.click("Stronger") }
+  while text_of(tab, "#force b") > "Force {wind.force}" { tab.click("Weaker") }
+}
+
+pub fn play(tab: BrowserTab, winds: [Wind]) {
+  for wind in winds {
+    aim(tab, wind)
+    tab.click("Let it blow")
+    tab.click("Skip")
+  }
+}
+
+// The pixel of the pond's canvas that's so many meters east and south of the pond's middle.
+fn pixel_at(tab: BrowserTab, x: F64, y: F64) -> (F64, F64) {
+  scale = tab.bounding_box(css("#pond")).width / frame.width
+  ((x - frame.west) * scale, (y - frame.top) * scale)
+}
+
+pub fn color_on_pond(tab: BrowserTab, x: F64, y: F64) -> TestColor {
+  (across, down) = pixel_at(tab, x, y)
+  tab.color_at(css("#pond"), across, down)
+}

@@ -1,0 +1,15 @@
+.stage { position: relative; grid-area: stage; overflow: hidden; border-radius: 14px; align-self: start }
+
+canvas { display: block; width: 100%; aspect-ratio: 114 / 92 }
+
+h2 {
+  position: absolute;
+  inset: 10px 0 auto;
+  font-size: clamp(1rem, 2.2vw, 1.5rem);
+  text-align: center;
+  color: #fff8ec;
+  text-shadow: 0 1px 8px rgb(10 20 60 / 0.8);
+  pointer-events: none;
+}
+
+.skip { position: absolute; right: 12px; bottom: 12px; background: rgb(11 15 32 / 0.75) }

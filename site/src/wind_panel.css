@@ -1,0 +1,8 @@
+.wind { display: grid; grid-template-columns: auto 1fr; gap: 10px 14px; align-items: center }
+.steppers { display: grid; gap: 8px }
+.stepper { display: grid; grid-template-columns: auto 1fr auto; align-items: center }
+
+output { display: grid; text-align: center; line-height: 1.25 }
+output small { color: var(--soft) }
+
+.blow { grid-column: 1 / -1; height: 44px; font-size: 1rem }

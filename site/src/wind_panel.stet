@@ -1,0 +1,50 @@
+// The controls for tonight's wind.
+import icons { Icon }
+import ./game
+import ./rules/point { meter }
+import ./rules/wind { strongest }
+
+pub view WindPanel() {
+  live is_locked = game.phase != :aiming
+
+  <section class="panel wind" aria-label="Tonight's wind">
+    <div class="steppers">
+      <div class="stepper">
+        <button class="icon" aria-label="Turn left" disabled={@is_locked} on.click={game.turn(-1)}>
+          <Icon name={icons.rotate_ccw}/>
+        </button>
+        <output id="heading">
+          <b>"Toward {game.aim.heading.label}"</b><small>{game.aim.heading.words}</small>
+        </output>
+        <button class="icon" aria-label="Turn right" disabled={@is_locked} on.click={game.turn(1)}>
+          <Icon name={icons.rotate_cw}/>
+        </button>
+      </div>
+      <div class="stepper">
+        <button
+          class="icon"
+          aria-label="Weaker"
+          disabled={@is_locked or game.aim.force == 1}
+          on.click={game.strengthen(-1)}
+        >
+          <Icon name={icons.minus}/>
+        </button>
+        <output id="force">
+          <b>"Force {game.aim.force}"</b><small>"drifts {game.aim.drift() / meter} m"</small>
+        </output>
+        <button
+          class="icon"
+          aria-label="Stronger"
+          disabled={@is_locked or game.aim.force == strongest}
+          on.click={game.strengthen(1)}
+        >
+          <Icon name={icons.plus}/>
+        </button>
+      </div>
+    </div>
+    // This isn't disabled outright, so that it keeps the focus from one night to the next.
+    <button class="primary blow" aria-disabled={@is_locked} on.click={game.blow()}>
+      <Icon name={icons.wind}/>"Let it blow"
+    </button>
+  </section>
+}
