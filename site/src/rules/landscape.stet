@@ -8,10 +8,10 @@ import ./wind { Heading }
 
 // The half width and half height of the pond, and of the part where stones start.
 const pond_reach = Point { x: 52 * meter, y: 36 * meter }
-const stone_reach = Point { x: 24 * meter, y: 16 * meter }
+const stone_reach = Point { x: 27 * meter, y: 17 * meter }
 
 const bar_reach = Point { x: 4200, y: 3000 }
-const stone_spacing = 7 * meter
+const stone_spacing = 9 * meter
 
 // The geologists who first followed the stones of Racetrack Playa gave them women's names, and
 // the heaviest was Karen. Here each has its own initial.

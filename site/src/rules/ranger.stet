@@ -25,20 +25,24 @@ pub fn watch_season(edit rng: Rng, playa: Playa, sketched: [Int]) -> Season {
 
 // A trail that ran straight on, or straight back, would hide where one night ended.
 fn turning_from(edit rng: Rng, heading: Heading) -> Wind {
-  turn = rng.between(2, 6) * if rng.chance(0.5) { 1 } else { -1 }
+  turn = rng.between(2, 5) * if rng.chance(0.5) { 1 } else { -1 }
   Wind { heading: heading.turned(turn), force: rng.between(2, strongest) }
 }
 
-// A good morning moves many sketched stones a fair way, splits some ice, and piles up no stones.
+// A good morning moves many sketched stones a fair way, onto fresh mud. It splits some ice, and
+// piles up no stones.
 fn interest(season: Season, wind: Wind, sketched: [Int]) -> Int {
   before = season.stones()
   var morning = season.dawn(season.mornings.size, wind)
   morning.finish(season.playa.pond)
 
   travel = sketched.sum(i => min(morning.stones[i].at.minus(before[i].at).length(), 9 * meter))
+  outward = sketched.sum(i => from_start(morning.stones[i]) - from_start(before[i]))
   drama = if has_a_visible_split(morning) { 6 * meter } else { 0 }
-  travel + drama - 10 * meter * crowded_count(morning.stones)
+  travel + outward / 3 + drama - 10 * meter * crowded_count(morning.stones)
 }
+
+fn from_start(stone: Stone) -> Int { stone.at.minus(stone.trail[0]).length() }
 
 fn has_a_visible_split(morning: Morning) -> Bool { morning.splits.any(it => 5 <= it.tick <= 35) }
 
