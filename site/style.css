@@ -1,6 +1,6 @@
 @import "stet/look";
 
-@palette { color: #f2b264; gray: cool }
+@palette { color: #5470d6 }
 
 :root {
   --radius: 10px;
@@ -15,6 +15,7 @@
 html, body { background: var(--night) }
 
 h1, h2, h3 { font-family: var(--font-heading); font-weight: 500; letter-spacing: 0 }
+.page :is(h1, h2, h3, p) { margin-block: 0 }
 
 /* The pond is as large as the window's height allows, and the rest fits around it. */
 .page {
@@ -34,5 +35,12 @@ main {
   grid-template: "stage side" auto "nights side" 1fr / minmax(0, 1fr) var(--side);
   gap: 12px 16px;
 }
+
+.side-column { grid-area: side; display: flex; flex-direction: column; gap: 12px }
+
+button:not(.primary, .ghost, .link, .plain), a.button:not(.primary) { background: #262f55 }
+button:not(.primary, .ghost, .link, .plain):hover:enabled, a.button:not(.primary):hover { background: #323d6b }
+:is(button, a).primary { background: var(--amber); color: #241503 }
+:is(button, a).primary:hover { background: #ffd398 }
 
 .panel { padding: 14px; border: 1px solid var(--line); border-radius: 14px; background: var(--panel) }

@@ -1,3 +1,4 @@
+import ./notebook { Notebook }
 import ./stage { Stage }
 import ./wind_panel { WindPanel }
 
@@ -8,7 +9,7 @@ view Page() {
     </header>
     <main>
       <Stage/>
-      <WindPanel/>
+      <div class="side-column"><Notebook/><WindPanel/></div>
     </main>
   </div>
 }

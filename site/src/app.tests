@@ -1,13 +1,14 @@
-import test_tabs { wait }
+import test_tabs { css, wait }
 import ./pages { color_on_pond, open_game, play, text_of }
+import ./paint/frame { Spot }
 import ./rules/wind { Wind }
 
 with test_tabs
 
 test "the pond is painted darker and bluer than the mud around it" {
   tab = open_game()
-  water = color_on_pond(tab, -44.0, 0.0)
-  mud = color_on_pond(tab, -55.0, 37.0)
+  water = color_on_pond(tab, Spot { x: -44.0 })
+  mud = color_on_pond(tab, Spot { x: -55.0, y: 37.0 })
   expect water.b > 2 * water.r and mud.r > water.r
 }
 
@@ -35,6 +36,6 @@ test "after five nights the pond dries" {
   play(tab, List.filled(5, Wind { heading: :e, force: 2 }))
   wait(2s)
   expect tab.is_visible("The pond has dried")
-  bed = color_on_pond(tab, -44.0, 0.0)
+  bed = color_on_pond(tab, Spot { x: -44.0 })
   expect bed.r > bed.b
 }

@@ -16,6 +16,9 @@ pub var puzzle = Puzzle(Recipe {
 pub var season = Season(@puzzle.answer.playa)
 pub var aim = Wind { heading: :e, force: 2 }
 
+// Whether the sketch is laid over the pond.
+pub var is_tracing = true
+
 // A morning is added to the season as soon as its wind blows, and this only shows it. So skipping
 // or interrupting the playback can't change how it ends.
 pub var playback: Playback? = none
@@ -29,6 +32,8 @@ pub live phase: Phase = if @playback is not none {
 } else {
   :aiming
 }
+
+pub live sketched_stones = @puzzle.sketched.map(i => copy @puzzle.answer.stones()[i])
 
 // How many mornings the player has seen to their end.
 pub live mornings_seen = @playback?.night else @season.mornings.size
@@ -59,6 +64,8 @@ pub fn blow() {
 }
 
 pub fn skip() { @playback = none }
+
+pub fn toggle_tracing() { @is_tracing = not @is_tracing }
 
 pub fn pass_time(seconds: F64) {
   if edit @playback is some(playback) and not playback.play(seconds, @season) { skip() }

@@ -1,6 +1,7 @@
 // Steps that the page tests share.
 import test_tabs { BrowserTab, TestColor, css, open_blank_tab, wait }
-import ./paint/frame
+import ./paint/frame { Spot }
+import ./paint/sketch
 import ./rules/wind { Wind }
 
 // Frames are few, since each one has to be painted.
@@ -29,12 +30,19 @@ pub fn play(tab: BrowserTab, winds: [Wind]) {
 }
 
 // The pixel of the pond's canvas that's so many meters east and south of the pond's middle.
-fn pixel_at(tab: BrowserTab, x: F64, y: F64) -> (F64, F64) {
+fn pixel_at(tab: BrowserTab, at: Spot) -> Spot {
   scale = tab.bounding_box(css("#pond")).width / frame.width
-  ((x - frame.west) * scale, (y - frame.top) * scale)
+  (at - Spot { x: frame.west, y: frame.top }) * scale
 }
 
-pub fn color_on_pond(tab: BrowserTab, x: F64, y: F64) -> TestColor {
-  (across, down) = pixel_at(tab, x, y)
-  tab.color_at(css("#pond"), across, down)
+pub fn color_on_pond(tab: BrowserTab, at: Spot) -> TestColor {
+  pixel = pixel_at(tab, at)
+  tab.color_at(css("#pond"), pixel.x, pixel.y)
 }
+
+pub fn color_in_sketch(tab: BrowserTab, at: Spot) -> TestColor {
+  pixel = (at - sketch.page_corner) * (tab.bounding_box(css("#sketch")).width / sketch.page_width)
+  tab.color_at(css("#sketch"), pixel.x, pixel.y)
+}
+
+pub fn brightness(color: TestColor) -> Int { (color.r + color.g + color.b) / 3 }

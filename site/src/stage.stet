@@ -38,16 +38,25 @@ fn animate(canvas: HTMLCanvasElement) {
 
 fn paint(canvas: HTMLCanvasElement, mud: HTMLCanvasElement, mood: Mood, seconds: F64) {
   pond = game.season.playa.pond
+  traced = if game.is_tracing { game.sketched_stones[..] } else { [] }
   if game.playback is some(playback) {
     paint_scene(canvas, mud, Scene {
       pond,
       morning: playback.morning,
       lead: playback.lead(),
+      traced,
       mood,
       seconds,
     })
   } else {
-    paint_scene(canvas, mud, Scene { pond, morning: game.resting, lead: 0.0, mood, seconds })
+    paint_scene(canvas, mud, Scene {
+      pond,
+      morning: game.resting,
+      lead: 0.0,
+      traced,
+      mood,
+      seconds,
+    })
   }
 }
 

@@ -2,16 +2,25 @@
 import browser
 import ../rules/morning { Morning }
 import ../rules/pond { Pond }
+import ../rules/stone { Stone }
 import ./brush { Pen, faded, fit, look_at }
 import ./frame { Spot, height, spot_of, top, west, width }
 import ./ground { paint_mud, paint_sunlight, paint_water }
 import ./ice { paint_sheet }
 import ./mood { Mood }
+import ./sketch { paint_tracing }
 import ./sky { paint_sky }
 import ./stones { paint_stone, paint_trail }
 
 // The morning is `lead` ticks ahead of the picture, which lets things glide between ticks.
-pub data Scene { pond: read Pond, morning: read Morning, lead: F64, mood: Mood, seconds: F64 }
+pub data Scene {
+  pond: read Pond,
+  morning: read Morning,
+  lead: F64,
+  traced: [Stone],
+  mood: Mood,
+  seconds: F64,
+}
 
 // How far a sheet is drawn behind where the morning has it.
 fn Scene.lag_of(self, sheet: Int) -> Spot {
@@ -44,6 +53,7 @@ pub fn paint_scene(canvas: HTMLCanvasElement, mud: HTMLCanvasElement, scene: Sce
   paint_sky(pen, daylight, scene.seconds)
   for i, stone in scene.morning.stones { paint_trail(pen, stone, scene.stone_spot(i), daylight) }
   faded(pen, scene.mood.ice, () => paint_ice(pen, scene))
+  paint_tracing(pen, scene.traced, pixel)
   for i, stone in scene.morning.stones {
     paint_stone(pen, stone, scene.stone_spot(i), daylight, pixel)
   }

@@ -16,7 +16,7 @@ pub fn radius_of(stone: Stone) -> F64 { 1.25 + 0.115 * F64(stone.weight) }
 
 // Each stone has a color, for its letter and for its line in the sketch.
 pub fn color_of(stone: Stone, lightness: F64 = 0.86) -> Text {
-  "oklch({lightness} 0.15 {(Int(stone.name[0] - 'A') * 137 + 80) % 360})"
+  "oklch({lightness} 0.13 {(Int(stone.name[0] - 'A') * 137 + 80) % 360})"
 }
 
 // The trail is drawn as far as `at`, which may be partway through its last step.

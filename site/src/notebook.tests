@@ -1,0 +1,40 @@
+import test_tabs { wait }
+import ./pages { brightness, color_in_sketch, color_on_pond, open_game }
+import ./paint/frame { Spot, spot_of }
+import ./rules/frost { Climate }
+import ./rules/puzzle { Puzzle, Recipe }
+import ./rules/stone { Stone }
+
+with test_tabs
+
+fn sketched() -> List<Stone> {
+  recipe = Recipe {
+    seed: 3,
+    pebbles: 6,
+    boulders: 2,
+    bars: 2,
+    climate: Climate { pieces: 5, melted: 1 },
+  }
+
+  Puzzle(recipe).answer.stones().list()
+}
+
+test "the sketch has a dark dot where each stone should end, at any size" {
+  tab = open_game()
+  tab.resize(each(1280, 1500), 900)
+  for stone in sketched() {
+    dot = color_in_sketch(tab, spot_of(stone.at))
+    expect dot.a == 255 and brightness(dot) < 130
+  }
+
+  expect color_in_sketch(tab, Spot { x: -45.0 }).a < 50
+}
+
+test "tracing lays the sketch over the pond, until it's switched off" {
+  tab = open_game()
+  ring = spot_of(sketched()[0].at) + Spot { x: 0.83 }
+  expect brightness(color_on_pond(tab, ring)) > 150
+  tab.click("Trace")
+  wait(500ms)
+  expect brightness(color_on_pond(tab, ring)) < 150
+}
