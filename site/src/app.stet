@@ -1,15 +1,25 @@
+import icons { Icon }
+import widgets/toasts { ToastList }
+import ./game
 import ./notebook { Notebook }
+import ./pond_picker { PondPicker }
 import ./stage { Stage }
 import ./wind_panel { WindPanel }
 
 view Page() {
+  var is_picking = false
+
   <div class="page dark">
+    <title>"{game.level.title} · The Sailing Stones"</title>
     <header>
       <h1>"The Sailing Stones"</h1>
+      <button class="ghost" on.click={@is_picking = true}><Icon name={icons.map}/>"Ponds"</button>
     </header>
     <main>
       <Stage/>
       <div class="side-column"><Notebook/><WindPanel/></div>
     </main>
+    if @is_picking { <PondPicker on.close={@is_picking = false}/> }
+    <ToastList/>
   </div>
 }

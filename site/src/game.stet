@@ -1,20 +1,18 @@
 // The game that's being played.
+import router
+import widgets/toasts
 import ./playback { Playback }
-import ./rules/frost { Climate }
-import ./rules/puzzle { Puzzle, Recipe }
+import ./rules/levels { Level, find_level, numbered }
+import ./rules/puzzle { Puzzle }
 import ./rules/season { Season }
 import ./rules/wind { Wind, strongest }
 
-pub var puzzle = Puzzle(Recipe {
-  seed: 3,
-  pebbles: 6,
-  boulders: 2,
-  bars: 2,
-  climate: Climate { pieces: 5, melted: 1 },
-})
+const first_aim = Wind { heading: :e, force: 2 }
 
+pub var level = level_in_address() else numbered[0]
+pub var puzzle = Puzzle(@level.recipe)
 pub var season = Season(@puzzle.answer.playa)
-pub var aim = Wind { heading: :e, force: 2 }
+pub var aim = first_aim
 
 // Whether the sketch is laid over the pond.
 pub var is_tracing = true
@@ -43,6 +41,33 @@ pub live resting = if @season.is_over() {
   @season.mornings[@season.mornings.size - 1]
 } else {
   @season.dawn(@season.mornings.size, @aim)
+}
+
+pub fn address_of(pond: Level) -> Href { "?pond={pond.id}" }
+
+fn level_in_address() -> Level? { find_level(try router.query("pond")) }
+
+task follow_address {
+  restart on router.url
+
+  if level_in_address() is some(wanted) {
+    if wanted.id != @level.id { open(wanted) }
+    return
+  }
+
+  if router.query("pond") is not none {
+    toasts.show("That link doesn't lead to a pond, so here's another.", kind: :warning)
+  }
+
+  router.replace(address_of(@level))
+}
+
+fn open(wanted: Level) {
+  @level = wanted
+  @puzzle = Puzzle(wanted.recipe)
+  @season = Season(@puzzle.answer.playa)
+  @aim = first_aim
+  @playback = none
 }
 
 pub fn set_aim(wind: Wind) {

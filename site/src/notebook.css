@@ -8,5 +8,8 @@
 }
 
 header { display: flex; align-items: center; justify-content: space-between }
+hgroup { display: grid; gap: 0 }
+hgroup small { font-size: 0.7rem; letter-spacing: 0.08em; text-transform: uppercase; color: #75634e }
+.note { font: italic 1rem/1.3 var(--font-heading) }
 h2 { font-size: 1.2rem; font-style: italic }
 canvas { display: block; width: 100%; aspect-ratio: 110 / 77 }

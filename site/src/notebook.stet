@@ -18,7 +18,7 @@ pub view Notebook() {
 
   <section class="notebook light">
     <header>
-      <h2>"The ranger's sketch"</h2>
+      <hgroup><small>"The ranger's sketch"</small><h2>{game.level.title}</h2></hgroup>
       <label>
         <input
           type="checkbox"
@@ -35,5 +35,6 @@ pub view Notebook() {
       role="img"
       aria-label="A sketch of the trails of {@names}"
     ></canvas>
+    <p class="note">{game.level.note}</p>
   </section>
 }

@@ -1,23 +1,13 @@
 import test_tabs { wait }
 import ./pages { brightness, color_in_sketch, color_on_pond, open_game }
 import ./paint/frame { Spot, spot_of }
-import ./rules/frost { Climate }
-import ./rules/puzzle { Puzzle, Recipe }
+import ./rules/levels { numbered }
+import ./rules/puzzle { Puzzle }
 import ./rules/stone { Stone }
 
 with test_tabs
 
-fn sketched() -> List<Stone> {
-  recipe = Recipe {
-    seed: 3,
-    pebbles: 6,
-    boulders: 2,
-    bars: 2,
-    climate: Climate { pieces: 5, melted: 1 },
-  }
-
-  Puzzle(recipe).answer.stones().list()
-}
+fn sketched() -> List<Stone> { Puzzle(numbered[0].recipe).answer.stones().list() }
 
 test "the sketch has a dark dot where each stone should end, at any size" {
   tab = open_game()

@@ -1,0 +1,23 @@
+.picker { width: min(46rem, 100vw - 24px); max-width: none }
+
+header { display: flex; align-items: center; justify-content: space-between }
+
+.ponds { display: grid; grid-template-columns: repeat(auto-fill, minmax(17rem, 1fr)); gap: 8px }
+
+.pond {
+  display: grid;
+  grid-template-columns: 1fr auto;
+  align-content: start;
+  gap: 3px 8px;
+  padding: 11px 14px;
+  border: 1px solid var(--line);
+  border-radius: 10px;
+  color: inherit;
+  text-align: start;
+  text-decoration: none;
+}
+
+.pond:hover { background: var(--line) }
+.pond[aria-current] { border-color: var(--amber) }
+.pond b { font: 500 1.1rem var(--font-heading) }
+.pond small { grid-column: 1 / -1; color: var(--soft); line-height: 1.35 }

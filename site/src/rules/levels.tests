@@ -1,0 +1,37 @@
+import ./puzzle { Puzzle }
+
+fn answer_to(level: Level) -> Text {
+  Puzzle(level.recipe).answer.winds().map(wind => "{wind.heading.label} {wind.force}").join(", ")
+}
+
+// Saved games and shared links hold only winds, so they depend on the ponds staying as they are.
+test "the numbered ponds don't change" {
+  expect numbered.map(answer_to) == [
+    "W 5, NNW 3, WSW 3, NNW 3, W 6",
+    "E 4, NNW 5, E 6, NNE 2, ESE 3",
+    "WSW 6, SE 3, WSW 6, SSE 4, WSW 5",
+    "NNW 3, NE 3, WNW 4, NE 3, NW 4",
+    "ESE 4, SW 4, SSE 3, WSW 3, S 6",
+    "SW 4, NNW 4, W 5, NW 4, ENE 4",
+    "ENE 4, ESE 3, NE 5, SE 4, ENE 4",
+    "SSE 3, ESE 3, N 4, ESE 5, NE 5",
+  ]
+}
+
+test "each kind of pond is found by its id" (number: WildNumber, date: time.Date) {
+  for level in numbered + [wild(number), daily(date)] { expect find_level(level.id) == level }
+}
+
+test "an id that names no pond finds none" {
+  expect find_level(each("", "0", "9", "wild-", "wild--1", "wild-1000000", "2027-02-30")) is none
+}
+
+test "a wild pond always has ice, and a sketch worth matching" (number: WildNumber) {
+  set_time_limit(120s)
+  puzzle = Puzzle(wild(number).recipe)
+  expect puzzle.answer.playa.ice.all(ice => not ice.sheets.is_empty())
+  expect puzzle.sketched.count(stone => puzzle.sketched_trail(stone).size > 40) >= 3
+}
+
+expect level_after("3")?.title == "Karen"
+expect level_after("8") is none and level_after("wild-3") is none
