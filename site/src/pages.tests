@@ -30,7 +30,7 @@ pub fn play(tab: BrowserTab, winds: [Wind]) {
 }
 
 // The pixel of the pond's canvas that's so many meters east and south of the pond's middle.
-fn pixel_at(tab: BrowserTab, at: Spot) -> Spot {
+pub fn pixel_at(tab: BrowserTab, at: Spot) -> Spot {
   scale = tab.bounding_box(css("#pond")).width / frame.width
   (at - Spot { x: frame.west, y: frame.top }) * scale
 }

@@ -1,6 +1,7 @@
 .stage { position: relative; grid-area: stage; overflow: hidden; border-radius: 14px; align-self: start }
 
 canvas { display: block; width: 100%; aspect-ratio: 114 / 92 }
+canvas.aiming { cursor: crosshair; touch-action: none }
 
 h2 {
   position: absolute;

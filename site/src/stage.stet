@@ -2,9 +2,12 @@
 import browser
 import icons { Icon }
 import ./game
+import ./paint/frame
 import ./paint/mood { Mood }
 import ./paint/scene { Scene, paint_scene }
+import ./rules/point { Point, meter }
 import ./rules/season { nights }
+import ./rules/wind { Wind, wind_along }
 
 fn wanted_mood() -> Mood {
   if game.playback is some(playback) {
@@ -60,6 +63,39 @@ fn paint(canvas: HTMLCanvasElement, mud: HTMLCanvasElement, mood: Mood, seconds:
   }
 }
 
+data Drag { pointer: Int, from: Point, aim_before: Wind }
+
+var drag: Drag? = none
+
+// A drag that's shorter than this is taken for a click.
+const shortest_drag = 3 * meter / 2
+
+fn point_under(event: PointerEvent) -> Point {
+  scale = frame.width * F64(meter) / event.width
+  Point { x: (event.x * scale).to_int_clamped(), y: (event.y * scale).to_int_clamped() }
+}
+
+fn start_drag(event: PointerEvent) {
+  if @drag is not none or event.button != 0 or game.phase != :aiming { return }
+  @drag = Drag { pointer: event.id, from: point_under(event), aim_before: game.aim }
+}
+
+fn move_drag(event: PointerEvent) {
+  if @drag is some(drag) and drag.pointer == event.id {
+    arrow = point_under(event).minus(drag.from)
+    game.set_aim(if arrow.length() < shortest_drag { drag.aim_before } else { wind_along(arrow) })
+  }
+}
+
+fn end_drag(event: PointerEvent) {
+  if @drag?.pointer == event.id { @drag = none }
+}
+
+fn cancel_drag(event: PointerEvent) {
+  if @drag is some(drag) and drag.pointer == event.id { game.set_aim(drag.aim_before) }
+  end_drag(event)
+}
+
 live title = match game.phase {
   :aiming => "Night {game.mornings_seen + 1} of {nights}"
   :watching => "Morning {game.mornings_seen + 1} of {nights}"
@@ -73,6 +109,11 @@ pub view Stage() {
       width="1"
       role="img"
       aria-label="The pond"
+      class.aiming={game.phase == :aiming}
+      on.pointerdown={start_drag(event)}
+      on.pointermove={move_drag(event)}
+      on.pointerup={end_drag(event)}
+      on.pointercancel={cancel_drag(event)}
       on.mount={await animate(element)}
     ></canvas>
     <h2>{@title}</h2>

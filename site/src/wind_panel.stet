@@ -1,5 +1,6 @@
 // The controls for tonight's wind.
 import icons { Icon }
+import ./compass { Compass }
 import ./game
 import ./rules/point { meter }
 import ./rules/wind { strongest }
@@ -8,6 +9,7 @@ pub view WindPanel() {
   live is_locked = game.phase != :aiming
 
   <section class="panel wind" aria-label="Tonight's wind">
+    <Compass/>
     <div class="steppers">
       <div class="stepper">
         <button class="icon" aria-label="Turn left" disabled={@is_locked} on.click={game.turn(-1)}>

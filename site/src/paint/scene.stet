@@ -11,6 +11,7 @@ import ./mood { Mood }
 import ./sketch { paint_tracing }
 import ./sky { paint_sky }
 import ./stones { paint_stone, paint_trail }
+import ./wind { paint_guides, paint_gusts, paint_splits }
 
 // The morning is `lead` ticks ahead of the picture, which lets things glide between ticks.
 pub data Scene {
@@ -51,18 +52,26 @@ pub fn paint_scene(canvas: HTMLCanvasElement, mud: HTMLCanvasElement, scene: Sce
   paint_sunlight(pen, daylight)
   paint_water(pen, scene.pond, daylight, scene.mood.water)
   paint_sky(pen, daylight, scene.seconds)
+  faded(pen, scene.mood.ice, () => paint_weather(pen, scene))
   for i, stone in scene.morning.stones { paint_trail(pen, stone, scene.stone_spot(i), daylight) }
-  faded(pen, scene.mood.ice, () => paint_ice(pen, scene))
-  paint_tracing(pen, scene.traced, pixel)
+  paint_tracing(pen, scene.traced, daylight, pixel)
+  if scene.morning.tick == 0 {
+    faded(pen, scene.mood.guides, () => paint_guides(pen, scene.morning, pixel))
+  }
+
   for i, stone in scene.morning.stones {
     paint_stone(pen, stone, scene.stone_spot(i), daylight, pixel)
   }
 }
 
-fn paint_ice(pen: Pen, scene: Scene) {
+// The ice and the wind, which both die away at noon.
+fn paint_weather(pen: Pen, scene: Scene) {
   for i, sheet in scene.morning.sheets {
     paint_sheet(pen, sheet.outline, scene.lag_of(i), sheet.is_aground, scene.mood.daylight)
   }
+
+  paint_splits(pen, scene.morning, F64(scene.morning.tick) - scene.lead)
+  paint_gusts(pen, scene.morning.wind, scene.seconds)
 }
 
 fn repaint_mud(mud: HTMLCanvasElement, like: HTMLCanvasElement) {

@@ -5,6 +5,7 @@ import ../rules/pond { Pond }
 import ../rules/stone { Stone }
 import ./brush { Pen, add_line, circle, fill, fit, line, look_at, shape, stroke, write }
 import ./frame { Spot, jitter, spot_of }
+import ./light { darkness }
 import ./stones { color_of }
 
 pub const page_corner = Spot { x: -55.0, y: -38.5 }
@@ -76,17 +77,16 @@ fn paint_north_and_scale(pen: Pen) {
   write(pen, "12 m", Spot { x: -47.0, y: 34.2 }, 3.2, pencil, font: handwriting)
 }
 
-// `pixel` is the size of one of the screen's pixels, in meters.
-pub fn paint_tracing(pen: Pen, stones: [Stone], pixel: F64) {
+// The lines are pale by night and dark by day. `pixel` is the size of a screen's pixel, in meters.
+pub fn paint_tracing(pen: Pen, stones: [Stone], daylight: F64, pixel: F64) {
   width = max(0.26, 1.3 * pixel)
   for stone in stones {
+    color = color_of(stone, lightness: 0.42 + 0.44 * darkness(daylight))
     pen.set_line_dash([2.0 * width, 2.4 * width])
     line(pen, stone.trail.map(spot_of))
-    stroke(pen, "rgb(10 14 34 / 0.5)", 1.9 * width)
-    stroke(pen, color_of(stone), width)
+    stroke(pen, color, width)
     pen.set_line_dash([0.0])
     circle(pen, spot_of(stone.at), 3.2 * width)
-    fill(pen, "rgb(10 14 34 / 0.6)")
-    stroke(pen, color_of(stone), width)
+    stroke(pen, color, width)
   }
 }

@@ -8,7 +8,7 @@ import ./light { Shades }
 
 const rock = Shades { night: (50, 52, 72), dawn: (84, 60, 62), noon: (78, 70, 68) }
 const rock_top = Shades { night: (92, 96, 122), dawn: (146, 106, 96), noon: (128, 116, 108) }
-const furrow = Shades { night: (10, 14, 34), dawn: (66, 44, 50), noon: (112, 80, 48) }
+const furrow = Shades { night: (10, 14, 34), dawn: (112, 76, 70), noon: (150, 110, 68) }
 const levee = Shades { night: (150, 164, 206), dawn: (250, 214, 196), noon: (255, 246, 224) }
 
 // The stones are drawn larger than life, so that their letters can be read.

@@ -70,6 +70,15 @@ pub fn Morning.pusher_of(self, stone: Int) -> Int? {
 
 pub fn Morning.step_of(self, sheet: Int) -> Point { @wind.step(@sheets[sheet].veer) }
 
+// The tick at which a stone will split its sheet, if that holds it and keeps moving until then.
+pub fn Morning.first_overload(self, stone: Int) -> Tick? {
+  for tick in @tick..ticks_a_morning {
+    if load_on(@stones[stone], @wind) > strength_at(tick, @strength_at_dawn) { return tick }
+  }
+
+  none
+}
+
 pub fn Morning.advance(edit self, pond: Pond) {
   proved require not @is_over()
   claim @tick == old @tick + 1 and @wind == old @wind and @stones.size == old @stones.size

@@ -63,6 +63,13 @@ test "the sun weakens a sheet until it splits, and the pieces veer apart" {
   ]
 }
 
+test "the forecast of a split comes true" (weight: stone.Weight, wind: Wind, strength: Strength) {
+  var morning = Morning([Stone("Karen", weight, place(0, 0))], one_sheet(strength / 5), wind)
+  forecast = morning.first_overload(0)
+  morning.finish(wide_pond())
+  expect forecast == morning.splits.first()?.tick
+}
+
 test "of several overloaded stones, the worst splits the sheet first" {
   stones = [
     Stone("Agnes", 9, place(0, -5)),

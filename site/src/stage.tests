@@ -1,0 +1,86 @@
+import test_tabs { BrowserTab, css, open_blank_tab, wait }
+import ./pages { color_on_pond, open_game, pixel_at, text_of }
+import ./paint/frame { Spot, spot_of }
+import ./rules/levels { numbered }
+import ./rules/puzzle { Puzzle }
+
+with test_tabs
+
+fn point_at(tab: BrowserTab, x: F64, y: F64) {
+  pixel = pixel_at(tab, Spot { x, y })
+  tab.point_at(css("#pond"), pixel.x, pixel.y)
+}
+
+fn wind_shown(tab: BrowserTab) -> Text { text_of(tab, "output b") }
+
+test "a drag aims the wind along it, at 4 m for each unit of force, until it's let go" {
+  tab = open_game()
+  point_at(tab, 10.0, 5.0)
+  tab.pointer_down()
+  point_at(tab, 1.5, -3.5)
+  expect wind_shown(tab) == "Toward NW | Force 3"
+  point_at(tab, 10.0, 25.0)
+  tab.pointer_up()
+  point_at(tab, 40.0, 0.0)
+  expect wind_shown(tab) == "Toward S | Force 5"
+}
+
+test "a click that barely moves leaves the wind alone" {
+  tab = open_game()
+  point_at(tab, 0.0, 0.0)
+  tab.pointer_down()
+  point_at(tab, -0.5, 0.5)
+  tab.pointer_up()
+  expect wind_shown(tab) == "Toward E | Force 2"
+}
+
+test "a second finger is ignored, and a touch that's interrupted puts the wind back" {
+  tab = open_blank_tab()
+  tab.add_touch_screen()
+  tab.visit("/")
+  tab.finger_down(css("#pond"), 300.0, 300.0)
+  tab.finger_move(css("#pond"), 100.0, 300.0)
+  tab.finger_down(css("#pond"), 400.0, 400.0, finger: 2)
+  tab.finger_move(css("#pond"), 400.0, 500.0, finger: 2)
+  tab.finger_up(finger: 2)
+  expect wind_shown(tab) == "Toward W | Force 6"
+  tab.cancel_touch()
+  expect wind_shown(tab) == "Toward E | Force 2"
+}
+
+test "a drag can't change a wind that's blowing" {
+  tab = open_game()
+  tab.click("Let it blow")
+  point_at(tab, 0.0, 0.0)
+  tab.pointer_down()
+  point_at(tab, 0.0, 20.0)
+  expect wind_shown(tab) == "Toward E | Force 2"
+}
+
+test "the dial aims from its middle" {
+  tab = open_game()
+  tab.point_at(css("#compass"), 0.0, 28.0)
+  tab.pointer_down()
+  tab.pointer_up()
+  tab.point_at(css("#compass"), -50.0, 0.0)
+  expect wind_shown(tab) == "Toward S | Force 4"
+  expect tab.attribute(css(".needle"), "transform") == "rotate(180)"
+}
+
+test "a stone's arrow ends where the morning then leaves the stone" {
+  tab = open_game()
+  tab.click("Trace")
+  wait(500ms)
+  start = spot_of(Puzzle(numbered[0].recipe).answer.playa.stones[0].at)
+  tip = color_on_pond(tab, start + Spot { x: 7.8 })
+  beyond = color_on_pond(tab, start + Spot { x: 9.0 })
+  expect tip.r > tip.b + 60 and beyond.r < beyond.b
+
+  // At noon a stone is brown, and so is its furrow. The water and the ice are blue.
+  tab.click("Let it blow")
+  wait(5.5s)
+  for (east, is_brown) in [(4.0, true), (8.9, true), (11.0, false)] {
+    color = color_on_pond(tab, start + Spot { x: east })
+    expect (color.r + 25 > color.b) == is_brown
+  }
+}
