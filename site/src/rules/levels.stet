@@ -43,7 +43,7 @@ pub const numbered: List<Level> = [
     title: "Karen",
     note: "Karen is heavy. Blow hard, and the ice splits around her and carries the rest two ways.",
     recipe: Recipe {
-      seed: 83,
+      seed: 2218,
       pebbles: 5,
       boulders: 1,
       climate: Climate { pieces: 1, floe_percent: 85 },

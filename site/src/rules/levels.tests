@@ -10,7 +10,7 @@ test "the numbered ponds don't change" {
     "W 5, NNW 3, WSW 3, NNW 3, W 6",
     "E 4, NNW 5, E 6, NNE 2, ESE 3",
     "WSW 6, SE 3, WSW 6, SSE 4, WSW 5",
-    "NNW 3, NE 3, WNW 4, NE 3, NW 4",
+    "S 4, SW 3, W 3, SW 2, S 3",
     "ESE 4, SW 4, SSE 3, WSW 3, S 6",
     "SW 4, NNW 4, W 5, NW 4, ENE 4",
     "ENE 4, ESE 3, NE 5, SE 4, ENE 4",
