@@ -1,6 +1,7 @@
 import icons { Icon }
 import widgets/toasts { ToastList }
 import ./game
+import ./logbook { Logbook }
 import ./notebook { Notebook }
 import ./pond_picker { PondPicker }
 import ./stage { Stage }
@@ -18,6 +19,7 @@ view Page() {
     <main>
       <Stage/>
       <div class="side-column"><Notebook/><WindPanel/></div>
+      <Logbook/>
     </main>
     if @is_picking { <PondPicker on.close={@is_picking = false}/> }
     <ToastList/>

@@ -3,7 +3,7 @@ import router
 import widgets/toasts
 import ./playback { Playback }
 import ./rules/levels { Level, find_level, numbered }
-import ./rules/puzzle { Puzzle }
+import ./rules/puzzle { Hint, Puzzle }
 import ./rules/season { Season }
 import ./rules/wind { Wind, strongest }
 
@@ -13,6 +13,9 @@ pub var level = level_in_address() else numbered[0]
 pub var puzzle = Puzzle(@level.recipe)
 pub var season = Season(@puzzle.answer.playa)
 pub var aim = first_aim
+
+// What the ranger said about the season as it stands.
+pub var hint: Hint? = none
 
 // Whether the sketch is laid over the pond.
 pub var is_tracing = true
@@ -32,6 +35,8 @@ pub live phase: Phase = if @playback is not none {
 }
 
 pub live sketched_stones = @puzzle.sketched.map(i => copy @puzzle.answer.stones()[i])
+
+pub live has_hint = @phase != :watching and @puzzle.hint(@season) is not none
 
 // How many mornings the player has seen to their end.
 pub live mornings_seen = @playback?.night else @season.mornings.size
@@ -67,7 +72,13 @@ fn open(wanted: Level) {
   @puzzle = Puzzle(wanted.recipe)
   @season = Season(@puzzle.answer.playa)
   @aim = first_aim
+  forget_the_moment()
+}
+
+// The playback and the hint are both about a season that has just changed.
+fn forget_the_moment() {
   @playback = none
+  @hint = none
 }
 
 pub fn set_aim(wind: Wind) {
@@ -85,7 +96,17 @@ pub fn strengthen(amount: Int) {
 pub fn blow() {
   if @phase != :aiming { return }
   @season.blow(@aim)
+  forget_the_moment()
   @playback = Playback(@season, @season.mornings.size - 1)
+}
+
+pub fn take_back() {
+  @aim = @season.take_back() else return
+  forget_the_moment()
+}
+
+pub fn ask_for_hint() {
+  if @has_hint { @hint = @puzzle.hint(@season) }
 }
 
 pub fn skip() { @playback = none }

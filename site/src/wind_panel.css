@@ -6,3 +6,7 @@ output { display: grid; text-align: center; line-height: 1.25 }
 output small { color: var(--soft) }
 
 .blow { grid-column: 1 / -1; height: 44px; font-size: 1rem }
+
+.forecast { grid-column: 1 / -1; color: var(--soft); font-size: 0.85rem; line-height: 1.4 }
+.forecast b { color: #e6ebfb }
+.forecast .splits { color: #ff9d8e }

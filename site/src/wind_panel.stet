@@ -2,8 +2,10 @@
 import icons { Icon }
 import ./compass { Compass }
 import ./game
+import ./rules/morning { Morning }
 import ./rules/point { meter }
 import ./rules/wind { strongest }
+import ./words { ice_forecast, load_forecast }
 
 pub view WindPanel() {
   live is_locked = game.phase != :aiming
@@ -48,5 +50,18 @@ pub view WindPanel() {
     <button class="primary blow" aria-disabled={@is_locked} on.click={game.blow()}>
       <Icon name={icons.wind}/>"Let it blow"
     </button>
+    if game.phase == :aiming { <Forecast dawn={game.resting}/> }
   </section>
+}
+
+view Forecast(dawn: Morning) {
+  <div class="forecast">
+    <p>{ice_forecast(dawn)}</p>
+    for i, stone in dawn.stones key i {
+      if not stone.is_boulder() { continue }
+      <p class.splits={dawn.holders[i] is not none and dawn.first_overload(i) is not none}>
+        <b>{stone.name}</b> " {load_forecast(dawn, i)}"
+      </p>
+    }
+  </div>
 }

@@ -15,5 +15,5 @@ test "the last boulder is Karen" {
   var rng = random.new(1)
   stones = new_stones(edit rng, 2, 2)
   expect stones.map(stone => stone.name) == ["Agnes", "Bea", "June", "Karen"]
-  expect stones.map(stone => stone.weight >= 9) == [false, false, true, true]
+  expect stones.map(stone => stone.is_boulder()) == [false, false, true, true]
 }

@@ -34,6 +34,7 @@ pub fn Stone.slide(edit self, step: Point) {
   @trail.push(@at)
 }
 
+pub fn Stone.is_boulder(self) -> Bool { @weight >= 9 }
 pub fn Stone.letter(self) -> Str { @name.first_bytes(1) }
 
 test "a stone leaves a point of trail for each step" {

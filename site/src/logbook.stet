@@ -1,0 +1,46 @@
+// The five nights' winds, and a line about what has just happened.
+import icons { Icon }
+import ./compass { degrees }
+import ./game
+import ./rules/season { nights }
+import ./words { advice, report }
+
+live status = if game.hint is some(hint) {
+  advice(hint)
+} else if game.playback is some(playback) {
+  "The sun is up, and the wind blows toward the {playback.morning.wind.heading.words}."
+} else if game.season.mornings.last() is some(morning) {
+  count = game.season.mornings.size
+  "Morning {count}: {report(game.season.stones_after(count - 1), morning)}"
+} else {
+  "Drag on the pond to aim the wind, so that the stones will follow the ranger's lines. Then let it blow."
+}
+
+pub view Logbook() {
+  <section class="logbook" aria-label="Logbook">
+    <ol>
+      for night in 0..nights { <Night night={night}/> }
+    </ol>
+    <button disabled={game.season.mornings.is_empty()} on.click={game.take_back()}>
+      <Icon name={icons.undo_2}/>"Take back"
+    </button>
+    <button disabled={not game.has_hint} on.click={game.ask_for_hint()}>
+      <Icon name={icons.lightbulb}/>"Hint"
+    </button>
+    <p id="status" role="status" class.hint={game.hint is not none}>{@status}</p>
+  </section>
+}
+
+view Night(night: Int) {
+  <li aria-current={if night == game.mornings_seen { "step" }}>
+    <small>"Night {night + 1}"</small>
+    if game.season.mornings.get(night)?.wind is some(wind) {
+      <b>
+        <svg viewBox="-8 -8 16 16" aria-hidden="true">
+          <path d="M0 6V-6m-4 4l4 -4l4 4" transform="rotate({degrees(wind.heading)})"/>
+        </svg>
+        "{wind.heading.label} {wind.force}"
+      </b>
+    }
+  </li>
+}

@@ -1,0 +1,41 @@
+import test_tabs { css }
+import ./pages { open_game, play, text_of }
+import ./rules/wind { Wind }
+
+with test_tabs
+
+const west_5 = Wind { heading: :w, force: 5 }
+const south_1 = Wind { heading: :s, force: 1 }
+
+test "the logbook lists the winds so far, and reports on the latest morning" {
+  tab = open_game()
+  expect tab.count(css("li b")) == 0 and tab.is_disabled("Take back")
+  play(tab, [west_5])
+  expect text_of(tab, "#status") == "Morning 1: 4 of the 4 stones moved."
+  play(tab, [south_1])
+  expect text_of(tab, "li b") == "W 5 | S 1"
+  expect text_of(tab, "li[aria-current]") == "Night 3"
+}
+
+test "taking back a night brings back its wind, even while its morning plays" {
+  tab = open_game()
+  play(tab, [west_5, south_1])
+  tab.click("Let it blow")
+  tab.click("Take back")
+  expect tab.is_visible("Night 3 of 5") and not tab.is_visible("Skip")
+  tab.click("Take back")
+  tab.click("Take back")
+  expect tab.is_visible("Night 1 of 5") and text_of(tab, "output b") == "Toward W | Force 5"
+}
+
+test "a hint is for one night, and points back to a night that went wrong" {
+  tab = open_game()
+  tab.click("Hint")
+  expect text_of(tab, ".hint") == "The ranger says: “That night it blew toward the west.”"
+  play(tab, [west_5, south_1, south_1])
+  expect tab.count(css(".hint")) == 0
+  tab.click("Hint")
+  expect text_of(tab, ".hint") == "The ranger says: “Night 2 went differently. I'd go back to it.”"
+  tab.click("Take back")
+  expect tab.count(css(".hint")) == 0
+}
