@@ -5,6 +5,7 @@ import ./logbook { Logbook }
 import ./notebook { Notebook }
 import ./pond_picker { PondPicker }
 import ./stage { Stage }
+import ./verdict { Verdict }
 import ./wind_panel { WindPanel }
 
 view Page() {
@@ -18,7 +19,14 @@ view Page() {
     </header>
     <main>
       <Stage/>
-      <div class="side-column"><Notebook/><WindPanel/></div>
+      <div class="side-column">
+        <Notebook/>
+        if game.phase == :finished and game.score is some(percent) {
+          <Verdict percent={percent}/>
+        } else {
+          <WindPanel/>
+        }
+      </div>
       <Logbook/>
     </main>
     if @is_picking { <PondPicker on.close={@is_picking = false}/> }

@@ -18,7 +18,7 @@ pub fn degrees(heading: Heading) -> F64 { 22.5 * F64(Int(heading)) }
 
 pub view Compass() {
   var is_held = false
-  live tip = -ring_gap * game.aim.force
+  live tip = -ring_gap * game.wind.force
 
   <svg
     id="compass"
@@ -34,7 +34,7 @@ pub view Compass() {
   >
     <circle class="face" r="59"/>
     for force in 1..=6 {
-      <circle class="ring" class.lit={force == game.aim.force} r={ring_gap * force}/>
+      <circle class="ring" class.lit={force == game.wind.force} r={ring_gap * force}/>
     }
     for heading in Heading.all {
       if Int(heading) % 4 == 0 {
@@ -46,7 +46,7 @@ pub view Compass() {
     <path
       class="needle"
       d="M0 0V{@tip}m-5 6l5 -6l5 6"
-      transform="rotate({degrees(game.aim.heading)})"
+      transform="rotate({degrees(game.wind.heading)})"
     />
   </svg>
 }

@@ -3,7 +3,8 @@ import router
 import widgets/toasts
 import ./playback { Playback }
 import ./rules/levels { Level, find_level, numbered }
-import ./rules/puzzle { Hint, Puzzle }
+import ./rules/likeness { overall }
+import ./rules/puzzle { Hint, Mark, Puzzle }
 import ./rules/season { Season }
 import ./rules/wind { Wind, strongest }
 
@@ -36,7 +37,18 @@ pub live phase: Phase = if @playback is not none {
 
 pub live sketched_stones = @puzzle.sketched.map(i => copy @puzzle.answer.stones()[i])
 
-pub live has_hint = @phase != :watching and @puzzle.hint(@season) is not none
+pub live marks: List<Mark> = if @season.is_over() { @puzzle.marks(@season.stones()) } else { [] }
+
+pub live score = if @season.is_over() {
+  some(overall(@marks.map(it => it.likeness)).percent())
+} else {
+  none
+}
+
+// The wind that's blowing, or else the one that's being aimed.
+pub live wind = @playback?.morning.wind else @aim
+
+pub live has_hint = @phase != :watching and @score != 100 and @puzzle.hint(@season) is not none
 
 // How many mornings the player has seen to their end.
 pub live mornings_seen = @playback?.night else @season.mornings.size
@@ -70,6 +82,10 @@ task follow_address {
 fn open(wanted: Level) {
   @level = wanted
   @puzzle = Puzzle(wanted.recipe)
+  start_over()
+}
+
+pub fn start_over() {
   @season = Season(@puzzle.answer.playa)
   @aim = first_aim
   forget_the_moment()
@@ -107,6 +123,12 @@ pub fn take_back() {
 
 pub fn ask_for_hint() {
   if @has_hint { @hint = @puzzle.hint(@season) }
+}
+
+pub fn replay() {
+  if @phase != :finished { return }
+  forget_the_moment()
+  @playback = Playback(@season, 0)
 }
 
 pub fn skip() { @playback = none }

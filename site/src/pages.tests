@@ -2,6 +2,8 @@
 import test_tabs { BrowserTab, TestColor, css, open_blank_tab, wait }
 import ./paint/frame { Spot }
 import ./paint/sketch
+import ./rules/levels { numbered }
+import ./rules/puzzle { Puzzle }
 import ./rules/wind { Wind }
 
 // Frames are few, since each one has to be painted.
@@ -12,6 +14,8 @@ pub fn open_game(address: Str = "/") -> BrowserTab {
   wait(500ms)
   tab
 }
+
+pub fn answer_to(pond: Int) -> List<Wind> { Puzzle(numbered[pond - 1].recipe).answer.winds() }
 
 pub fn text_of(tab: BrowserTab, selector: Str) -> Text { tab.texts(css(selector)).join(" | ") }
 

@@ -39,28 +39,22 @@ fn animate(canvas: HTMLCanvasElement) {
   }
 }
 
+live strays = if game.phase == :finished {
+  game.marks.flat_map(mark => copy mark.strays)
+} else {
+  []
+}
+
 fn paint(canvas: HTMLCanvasElement, mud: HTMLCanvasElement, mood: Mood, seconds: F64) {
-  pond = game.season.playa.pond
-  traced = if game.is_tracing { game.sketched_stones[..] } else { [] }
-  if game.playback is some(playback) {
-    paint_scene(canvas, mud, Scene {
-      pond,
-      morning: playback.morning,
-      lead: playback.lead(),
-      traced,
-      mood,
-      seconds,
-    })
-  } else {
-    paint_scene(canvas, mud, Scene {
-      pond,
-      morning: game.resting,
-      lead: 0.0,
-      traced,
-      mood,
-      seconds,
-    })
-  }
+  paint_scene(canvas, mud, Scene {
+    pond: game.season.playa.pond,
+    morning: game.playback?.morning else game.resting,
+    lead: game.playback?.lead() else 0.0,
+    traced: if game.is_tracing { game.sketched_stones[..] } else { [] },
+    strays: @strays,
+    mood,
+    seconds,
+  })
 }
 
 data Drag { pointer: Int, from: Point, aim_before: Wind }

@@ -18,7 +18,7 @@ pub view WindPanel() {
           <Icon name={icons.rotate_ccw}/>
         </button>
         <output id="heading">
-          <b>"Toward {game.aim.heading.label}"</b><small>{game.aim.heading.words}</small>
+          <b>"Toward {game.wind.heading.label}"</b><small>{game.wind.heading.words}</small>
         </output>
         <button class="icon" aria-label="Turn right" disabled={@is_locked} on.click={game.turn(1)}>
           <Icon name={icons.rotate_cw}/>
@@ -28,18 +28,18 @@ pub view WindPanel() {
         <button
           class="icon"
           aria-label="Weaker"
-          disabled={@is_locked or game.aim.force == 1}
+          disabled={@is_locked or game.wind.force == 1}
           on.click={game.strengthen(-1)}
         >
           <Icon name={icons.minus}/>
         </button>
         <output id="force">
-          <b>"Force {game.aim.force}"</b><small>"drifts {game.aim.drift() / meter} m"</small>
+          <b>"Force {game.wind.force}"</b><small>"drifts {game.wind.drift() / meter} m"</small>
         </output>
         <button
           class="icon"
           aria-label="Stronger"
-          disabled={@is_locked or game.aim.force == strongest}
+          disabled={@is_locked or game.wind.force == strongest}
           on.click={game.strengthen(1)}
         >
           <Icon name={icons.plus}/>

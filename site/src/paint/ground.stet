@@ -56,7 +56,7 @@ pub fn paint_water(pen: Pen, pond: Pond, daylight: F64, depth: F64) {
   pen.begin_path()
   add_outline(pen, pond.shore)
   for bar in pond.bars { add_outline(pen, bar) }
-  for damp in [4.0, 2.4, 1.0] { stroke(pen, "rgb(20 14 24 / {0.025 + 0.06 * depth})", damp) }
+  for damp in [4.0, 2.4, 1.0] { stroke(pen, "rgb(20 14 24 / {0.012 + 0.07 * depth})", damp) }
   pen.fill_style = "rgb(150 110 66 / 0.13)"
   pen.fill(fill_rule: :evenodd)
 

@@ -1,6 +1,7 @@
 // Paints the whole picture of the pond, from back to front.
 import browser
 import ../rules/morning { Morning }
+import ../rules/point { Point }
 import ../rules/pond { Pond }
 import ../rules/stone { Stone }
 import ./brush { Pen, faded, fit, look_at }
@@ -10,7 +11,7 @@ import ./ice { paint_sheet }
 import ./mood { Mood }
 import ./sketch { paint_tracing }
 import ./sky { paint_sky }
-import ./stones { paint_stone, paint_trail }
+import ./stones { paint_stone, paint_strays, paint_trail }
 import ./wind { paint_guides, paint_gusts, paint_splits }
 
 // The morning is `lead` ticks ahead of the picture, which lets things glide between ticks.
@@ -19,6 +20,7 @@ pub data Scene {
   morning: read Morning,
   lead: F64,
   traced: [Stone],
+  strays: [Point],
   mood: Mood,
   seconds: F64,
 }
@@ -54,6 +56,7 @@ pub fn paint_scene(canvas: HTMLCanvasElement, mud: HTMLCanvasElement, scene: Sce
   paint_sky(pen, daylight, scene.seconds)
   faded(pen, scene.mood.ice, () => paint_weather(pen, scene))
   for i, stone in scene.morning.stones { paint_trail(pen, stone, scene.stone_spot(i), daylight) }
+  faded(pen, 1.0 - scene.mood.water, () => paint_strays(pen, scene.strays))
   paint_tracing(pen, scene.traced, daylight, pixel)
   if scene.morning.tick == 0 {
     faded(pen, scene.mood.guides, () => paint_guides(pen, scene.morning, pixel))

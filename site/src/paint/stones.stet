@@ -1,8 +1,9 @@
 // The stones, and the furrows that they leave in the mud.
 import browser
 import math { tau }
+import ../rules/point { Point }
 import ../rules/stone { Stone }
-import ./brush { Pen, fill, line, shape, stroke, write }
+import ./brush { Pen, add_line, fill, line, shape, stroke, write }
 import ./frame { Spot, at_angle, jitter, noise, spot_of }
 import ./light { Shades }
 
@@ -27,6 +28,16 @@ pub fn paint_trail(pen: Pen, stone: Stone, at: Spot, daylight: F64) {
   width = 0.62 * radius_of(stone)
   stroke(pen, levee.at(daylight, opacity: 0.6), width + 0.45)
   stroke(pen, furrow.at(daylight, opacity: 0.66), width)
+}
+
+// Reddens the parts of the trails that are off the sketch.
+pub fn paint_strays(pen: Pen, points: [Point]) {
+  pen.begin_path()
+  for point in points {
+    add_line(pen, [spot_of(point), spot_of(point) + Spot { x: 0.01 }])
+  }
+
+  stroke(pen, "#cf3f2e", 0.8)
 }
 
 // `pixel` is the size of one of the screen's pixels, in meters.

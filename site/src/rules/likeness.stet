@@ -66,6 +66,11 @@ pub fn compare(trail: [Point], sketched: [Point]) -> Likeness {
   along(trail, sketched).plus(along(sketched, trail))
 }
 
+// The points of a trail that don't count toward the match.
+pub fn strays(trail: [Point], sketched: [Point]) -> List<Point> {
+  trail.filter(point => not is_near(point, sketched))
+}
+
 pub fn overall(parts: [Likeness]) -> Likeness {
   claim result.is_perfect() == every part in parts { part.is_perfect() }
 

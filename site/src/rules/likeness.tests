@@ -21,6 +21,8 @@ test "a stone that never moved matches only if it wasn't meant to" {
   expect compare(eastward(0), eastward(30)).percent() == 5
 }
 
+expect strays(eastward(12), eastward(10)) == [Point { x: 12_000 }]
+
 test "long trails count for more than short ones" {
   parts = [Likeness { matched: 90, total: 90 }, Likeness { matched: 0, total: 10 }]
   expect overall(parts).percent() == 90

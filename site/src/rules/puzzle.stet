@@ -1,7 +1,7 @@
 import random
 import ./frost { Climate, freeze }
 import ./landscape { new_pond, new_stones }
-import ./likeness { Likeness, compare }
+import ./likeness { Likeness, compare, strays }
 import ./point { Point }
 import ./ranger { watch_season }
 import ./season { Playa, Season, nights }
@@ -32,13 +32,14 @@ pub fn Puzzle.new(recipe: Recipe) -> Puzzle {
 
 pub fn Puzzle.sketched_trail(self, stone: Int) -> [Point] { @answer.stones()[stone].trail }
 
-pub data Mark { key name: Text, likeness: Likeness }
+pub data Mark { key name: Text, likeness: Likeness, strays: List<Point> }
 
 // A mark for each stone that's in the sketch.
 pub fn Puzzle.marks(self, stones: [Stone]) -> List<Mark> {
   @sketched.map(i => Mark {
     name: stones[i].name,
     likeness: compare(stones[i].trail, @sketched_trail(i)),
+    strays: strays(stones[i].trail, @sketched_trail(i)),
   })
 }
 

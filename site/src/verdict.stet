@@ -1,0 +1,44 @@
+// How the five mornings' trails compare with the sketch.
+import icons { Icon }
+import ./game
+import ./pond_picker { open_a_wild_pond }
+import ./rating { Rating }
+import ./rules/levels { level_after }
+import ./rules/likeness { Percent, stars }
+
+table remark(stars: Int) -> Str {
+  3    => "Stone for stone, that's the sketch."
+  2    => "Close. The red stretches are off the sketch."
+  1    => "There's a likeness. A hint will say which night went astray."
+  else => "Fine trails, but not the ones in the sketch."
+}
+
+pub view Verdict(percent: Percent) {
+  <section class="panel verdict" aria-label="The verdict">
+    <header>
+      <h2 id="score" tabindex="-1" autofocus>"{percent}% match"</h2>
+      <Rating count={stars(percent)}/>
+    </header>
+    <p>{remark(stars(percent))}</p>
+    <ul>
+      for mark in game.marks {
+        <li class.perfect={mark.likeness.is_perfect()}>
+          "{mark.name} " <b>"{mark.likeness.percent()}%"</b>
+        </li>
+      }
+    </ul>
+    <div class="actions">
+      <button on.click={game.replay()}><Icon name={icons.play}/>"Watch again"</button>
+      <button on.click={game.start_over()}><Icon name={icons.rotate_ccw}/>"Start over"</button>
+      if level_after(game.level.id) is some(next) {
+        <a class="button primary" href={game.address_of(next)}>
+          "Next pond"<Icon name={icons.arrow_right}/>
+        </a>
+      } else {
+        <button class="primary" on.click={open_a_wild_pond()}>
+          "A wild pond"<Icon name={icons.arrow_right}/>
+        </button>
+      }
+    </div>
+  </section>
+}

@@ -1,0 +1,63 @@
+import test_tabs { css, wait }
+import ./pages { answer_to, color_on_pond, open_game, play, text_of }
+import ./paint/frame { Spot }
+import ./rules/wind { Wind }
+
+with test_tabs
+
+test "the ranger's winds earn three stars, and lead on to the next pond" {
+  tab = open_game(address: "/?pond=7")
+  play(tab, answer_to(7))
+  expect text_of(tab, "#score") == "100% match" and tab.is_focused(css("#score"))
+  expect tab.attribute(css(".stars"), "aria-label") == "3 of 3 stars"
+  expect text_of(tab, ".verdict li") == "Ida 100% | June 100% | Karen 100%"
+  tab.click("Next pond")
+  expect tab.is_visible("The Racetrack") and tab.is_visible("Night 1 of 5")
+  play(tab, answer_to(8))
+  tab.click("A wild pond")
+  expect tab.address().starts_with("/?pond=wild-")
+}
+
+// In meters, with the line that's the same in both pictures counted twice, and 1.44 more matched at
+// the start of each extra line:
+//          the same   extra in the sketch   extra on the pond   matched / total
+//   Agnes  37.5       0                     4.8                  76.3 / 79.7
+//   Bea    55.9       15.4                  10.6                114.6 / 137.6
+//   Cora   21.7       13.4                  0                    44.8 / 56.8
+//   Diane  55.9       8.2                   13.4                114.6 / 133.3
+test "a wrong last wind is marked stone by stone, and shown in red" {
+  tab = open_game()
+  play(tab, answer_to(1)[..4] + [Wind { heading: :nnw, force: 6 }])
+  expect text_of(tab, ".verdict li") == "Agnes 95% | Bea 83% | Cora 78% | Diane 85%"
+  expect text_of(tab, "#score") == "85% match"
+  expect tab.attribute(css(".stars"), "aria-label") == "2 of 3 stars"
+
+  // These are the middles of Bea's fifth and fourth tracks.
+  wait(3s)
+  astray = color_on_pond(tab, Spot { x: -30.5, y: -11.0 })
+  on_the_line = color_on_pond(tab, Spot { x: -26.2, y: -0.6 })
+  expect astray.r > 3 * astray.g and on_the_line.r < 2 * on_the_line.g
+}
+
+test "the verdict waits for the fifth morning to end" {
+  tab = open_game()
+  play(tab, answer_to(1)[..4])
+  tab.click("Let it blow")
+  wait(5s)
+  expect tab.count(css("#score")) == 0
+  wait(2s)
+  expect tab.count(css("#score")) == 1
+}
+
+test "watching again shows each night's wind in turn, and changes nothing" {
+  tab = open_game()
+  play(tab, answer_to(1))
+  tab.click("Watch again")
+  expect tab.is_visible("Morning 1 of 5") and text_of(tab, "output b") == "Toward W | Force 5"
+  wait(7s)
+  expect tab.is_visible("Morning 2 of 5") and text_of(tab, "output b") == "Toward NNW | Force 3"
+  tab.click("Skip")
+  expect text_of(tab, "#score") == "100% match"
+  tab.click("Start over")
+  expect tab.is_visible("Night 1 of 5") and tab.count(css(".logbook li b")) == 0
+}
