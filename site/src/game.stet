@@ -2,7 +2,8 @@
 import router
 import widgets/toasts
 import ./playback { Playback }
-import ./rules/levels { Level, find_level, numbered }
+import ./progress
+import ./rules/levels { Level, find_level }
 import ./rules/likeness { overall }
 import ./rules/puzzle { Hint, Mark, Puzzle }
 import ./rules/season { Season }
@@ -10,9 +11,9 @@ import ./rules/wind { Wind, strongest }
 
 const first_aim = Wind { heading: :e, force: 2 }
 
-pub var level = level_in_address() else numbered[0]
+pub var level = level_in_address() else progress.first_without_a_star()
 pub var puzzle = Puzzle(@level.recipe)
-pub var season = Season(@puzzle.answer.playa)
+pub var season = Season(@puzzle.answer.playa, winds: progress.winds_at(@level.id))
 pub var aim = first_aim
 
 // What the ranger said about the season as it stands.
@@ -82,13 +83,20 @@ task follow_address {
 fn open(wanted: Level) {
   @level = wanted
   @puzzle = Puzzle(wanted.recipe)
-  start_over()
+  @season = Season(@puzzle.answer.playa, winds: progress.winds_at(wanted.id))
+  @aim = first_aim
+  forget_the_moment()
 }
 
 pub fn start_over() {
   @season = Season(@puzzle.answer.playa)
   @aim = first_aim
+  save_change()
+}
+
+fn save_change() {
   forget_the_moment()
+  progress.record(@level.id, @season.winds(), @score)
 }
 
 // The playback and the hint are both about a season that has just changed.
@@ -112,13 +120,13 @@ pub fn strengthen(amount: Int) {
 pub fn blow() {
   if @phase != :aiming { return }
   @season.blow(@aim)
-  forget_the_moment()
+  save_change()
   @playback = Playback(@season, @season.mornings.size - 1)
 }
 
 pub fn take_back() {
   @aim = @season.take_back() else return
-  forget_the_moment()
+  save_change()
 }
 
 pub fn ask_for_hint() {

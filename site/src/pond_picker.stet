@@ -4,6 +4,9 @@ import locale
 import router
 import widgets/dialog { Dialog }
 import ./game
+import ./progress
+import ./rating { Rating }
+import ./rules/likeness { stars }
 import ./rules/levels { Level, daily, numbered, wild }
 
 pub fn open_a_wild_pond() { router.push(game.address_of(wild(Random.below(1_000_000)))) }
@@ -48,6 +51,9 @@ view PondLink(level: Level, title: Str, on.pick) {
     on.click={on.pick()}
   >
     <b>{title}</b>
+    if progress.best_at(level.id) is some(best) {
+      <span class="best"><small>"{best}%"</small> " " <Rating count={stars(best)}/></span>
+    }
     <small>{level.note}</small>
   </a>
 }

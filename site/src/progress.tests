@@ -1,0 +1,51 @@
+import test_tabs { css }
+import ./pages { answer_to, open_game, play, text_of }
+
+with test_tabs
+
+test "a game carries on after a reload, even one in the middle of a morning" {
+  tab = open_game()
+  play(tab, answer_to(1)[..3])
+  tab.click("Take back")
+  tab.click("Let it blow")
+  tab.reload()
+  expect tab.is_visible("Night 4 of 5") and text_of(tab, "li b") == "W 5 | NNW 3 | WSW 3"
+  tab.click("Take back")
+  tab.reload()
+  expect text_of(tab, "li b") == "W 5 | NNW 3"
+}
+
+test "each pond keeps its own game, though two tabs play at once" {
+  first = open_game()
+  second = open_game(address: "/?pond=2")
+  play(first, answer_to(1)[..1])
+  play(second, answer_to(2)[..2])
+  first.click("Ponds")
+  first.click(css("a b", text: "2. Open Water"))
+  expect text_of(first, "li b") == "E 4 | NNW 5"
+  first.back()
+  expect text_of(first, "li b") == "W 5"
+}
+
+test "the best match outlasts a worse one, and the next visit begins at the next pond" {
+  tab = open_game()
+  play(tab, answer_to(1))
+  tab.click("Take back")
+  play(tab, [Wind { heading: :nnw, force: 6 }])
+  tab.click("Start over")
+  tab.visit("/")
+  expect tab.address() == "/?pond=2"
+  tab.click("Ponds")
+  expect text_of(tab, ".best small") == "100%"
+  tab.click(css("a b", text: "1. First Frost"))
+  expect tab.is_visible("Night 1 of 5")
+}
+
+test "the game can be played when what's saved is damaged, or nothing can be saved" {
+  tab = open_game()
+  tab.store(:local, "sailing-stones", each("[", `{"ponds":{"1":{"winds":"zz"}}}`))
+  tab.reload()
+  tab.set_storage_full(true)
+  play(tab, answer_to(1)[..1])
+  expect tab.is_visible("Night 2 of 5")
+}
