@@ -19,10 +19,12 @@ pub fn answer_to(pond: Int) -> List<Wind> { Puzzle(numbered[pond - 1].recipe).an
 
 pub fn text_of(tab: BrowserTab, selector: Str) -> Text { tab.texts(css(selector)).join(" | ") }
 
+// The dial's rings are 7 of its units apart.
 pub fn aim(tab: BrowserTab, wind: Wind) {
-  while text_of(tab, "#heading b") != "Toward {wind.heading.label}" { tab.click("Turn right") }
-  while text_of(tab, "#force b") < "Force {wind.force}" { tab.click("Stronger") }
-  while text_of(tab, "#force b") > "Force {wind.force}" { tab.click("Weaker") }
+  tip = wind.heading.step(7 * wind.force)
+  tab.point_at(css("#compass"), F64(tip.x), F64(tip.y))
+  tab.pointer_down()
+  tab.pointer_up()
 }
 
 pub fn play(tab: BrowserTab, winds: [Wind]) {
