@@ -22,7 +22,7 @@ view Page() {
       <div class="side-column">
         <Notebook/>
         if game.phase == :finished and game.score is some(percent) {
-          <Verdict percent={percent}/>
+          <Verdict key={game.level.id} percent={percent}/>
         } else {
           <WindPanel/>
         }

@@ -1,9 +1,11 @@
 // How the five mornings' trails compare with the sketch.
+import browser
 import icons { Icon }
+import widgets/toasts
 import ./game
 import ./pond_picker { open_a_wild_pond }
 import ./rating { Rating }
-import ./rules/levels { level_after }
+import ./rules/levels { challenge, level_after }
 import ./rules/likeness { Percent, stars }
 
 table remark(stars: Int) -> Str {
@@ -13,7 +15,24 @@ table remark(stars: Int) -> Str {
   else => "Fine trails, but not the ones in the sketch."
 }
 
+// The link holds the pond and the winds, so it needs no server.
+fn challenge_link() -> Text {
+  here = window.location
+  "{here.origin}{here.pathname}{game.address_of(challenge(game.level, game.season.winds()))}"
+}
+
 pub view Verdict(percent: Percent) {
+  var link: Text? = none
+
+  action share() {
+    skip if running
+
+    // The link is shown as well, since a browser may refuse to copy it.
+    address = challenge_link()
+    @link = address
+    if await Clipboard.write(address) { toasts.show("Link copied", kind: :success) }
+  }
+
   <section class="panel verdict" aria-label="The verdict">
     <header>
       <h2 id="score" tabindex="-1" autofocus>"{percent}% match"</h2>
@@ -30,6 +49,7 @@ pub view Verdict(percent: Percent) {
     <div class="actions">
       <button on.click={game.replay()}><Icon name={icons.play}/>"Watch again"</button>
       <button on.click={game.start_over()}><Icon name={icons.rotate_ccw}/>"Start over"</button>
+      <button on.click={share()}><Icon name={icons.link}/>"Challenge a friend"</button>
       if level_after(game.level.id) is some(next) {
         <a class="button primary" href={game.address_of(next)}>
           "Next pond"<Icon name={icons.arrow_right}/>
@@ -40,5 +60,8 @@ pub view Verdict(percent: Percent) {
         </button>
       }
     </div>
+    if @link is some(link) {
+      <label>"This link has your trails as its sketch" <input readonly value={link}/></label>
+    }
   </section>
 }

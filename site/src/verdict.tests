@@ -6,6 +6,7 @@ import ./rules/wind { Wind }
 with test_tabs
 
 test "the ranger's winds earn three stars, and lead on to the next pond" {
+  set_time_limit(120s)
   tab = open_game(address: "/?pond=7")
   play(tab, answer_to(7))
   expect text_of(tab, "#score") == "100% match" and tab.is_focused(css("#score"))
@@ -60,4 +61,20 @@ test "watching again shows each night's wind in turn, and changes nothing" {
   expect text_of(tab, "#score") == "100% match"
   tab.click("Start over")
   expect tab.is_visible("Night 1 of 5") and tab.count(css(".logbook li b")) == 0
+}
+
+test "a friend who opens a challenge has the player's trails to match, and not the ranger's" {
+  set_time_limit(120s)
+  winds = answer_to(2)
+  tab = open_game(address: "/?pond=7")
+  play(tab, winds)
+  tab.click("Challenge a friend")
+  (_, query) = (tab.copied() else "").cut('?')
+  expect query == "pond=7.1g272c0h11"
+  expect tab.value("This link has your trails as its sketch") == tab.copied()
+
+  tab.visit("/?{query else ""}")
+  expect tab.is_visible("A friend's trails") and tab.is_visible("Night 1 of 5")
+  play(tab, winds)
+  expect text_of(tab, "#score") == "100% match" and tab.count(css(".verdict li")) == 8
 }

@@ -2,6 +2,9 @@
 import time
 import ./frost { Climate }
 import ./puzzle { Recipe }
+import ./season { nights }
+import ./wind { Wind }
+import ./wind_code
 
 pub data Level { key id: Text, title: Text, note: Text, recipe: Recipe }
 
@@ -138,7 +141,24 @@ fn wild_recipe(seed: Int) -> Recipe {
   }
 }
 
+// The same pond and ice, with a sketch of every trail that these winds make.
+pub fn challenge(level: Level, winds: [Wind]) -> Level {
+  Level {
+    id: "{level.id.cut('.').0}.{wind_code.encode(winds)}",
+    title: "A friend's trails",
+    note: "Somebody you know blew these five winds, and wonders whether you can find them.",
+    recipe: Recipe { ..level.recipe, unsketched: 0, winds: winds.list() },
+  }
+}
+
 pub fn find_level(id: Str) -> Level? {
+  (pond, code) = id.cut('.')
+  level = try find_pond(pond)
+  winds = try wind_code.decode(code else return level)
+  if winds.size == nights { challenge(level, winds) } else { none }
+}
+
+fn find_pond(id: Str) -> Level? {
   if time.Date.parse(id) is some(date) { return daily(date) }
   if id.strip_prefix("wild-") is some(digits) {
     return wild(try WildNumber.of(try digits.to_int()))

@@ -26,6 +26,18 @@ test "an id that names no pond finds none" {
   expect find_level(each("", "0", "9", "wild-", "wild--1", "wild-1000000", "2027-02-30")) is none
 }
 
+test "a challenge is found by its id, even one that answers another" (first: Wind, second: Wind) {
+  once = challenge(wild(7), List.filled(5, first))
+  twice = challenge(once, [first, second, second, first, second])
+  expect find_level(once.id) == once and find_level(twice.id) == twice
+}
+
+test "a challenge needs five whole winds" {
+  expect find_level("3.0000000000") is not none
+  expect find_level(each("3.", "3.00000000", "3.000000000000", "3.00000000zz", "9.0000000000"))
+    is none
+}
+
 test "a wild pond always has ice, and a sketch worth matching" (number: WildNumber) {
   set_time_limit(120s)
   puzzle = Puzzle(wild(number).recipe)

@@ -6,7 +6,7 @@ import ./point { Point }
 import ./ranger { watch_season }
 import ./season { Playa, Season, nights }
 import ./stone { Stone }
-import ./wind { Heading }
+import ./wind { Heading, Wind }
 
 // The ranger draws every stone but the first `unsketched` pebbles.
 pub data Recipe {
@@ -16,6 +16,8 @@ pub data Recipe {
   bars: Int = 0,
   unsketched: Int = 0,
   climate: Climate,
+  // A friend's winds, to sketch in place of the ranger's own.
+  winds: List<Wind>? = none,
 }
 
 // The sketch is drawn from a season that really happened, so it can always be matched.
@@ -27,7 +29,14 @@ pub fn Puzzle.new(recipe: Recipe) -> Puzzle {
   stones = new_stones(edit rng, recipe.pebbles, recipe.boulders)
   ice = List.filled_by(nights, _ => freeze(edit rng, pond, recipe.climate))
   sketched = List.filled_by(stones.size - recipe.unsketched, i => recipe.unsketched + i)
-  Puzzle { answer: watch_season(edit rng, Playa { pond, stones, ice }, sketched), sketched }
+  playa = Playa { pond, stones, ice }
+  answer = if recipe.winds is some(winds) {
+    Season(playa, winds: winds)
+  } else {
+    watch_season(edit rng, playa, sketched)
+  }
+
+  Puzzle { answer, sketched }
 }
 
 pub fn Puzzle.sketched_trail(self, stone: Int) -> [Point] { @answer.stones()[stone].trail }
