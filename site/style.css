@@ -44,3 +44,12 @@ button:not(.primary, .ghost, .link, .plain):hover:enabled, a.button:not(.primary
 :is(button, a).primary:hover { background: #ffd398 }
 
 .panel { padding: 14px; border: 1px solid var(--line); border-radius: 14px; background: var(--panel) }
+
+/* In a narrow window, the pond comes first, with the wind's controls right under it. */
+@media (max-width: 860px) {
+  .page { padding-inline: 8px }
+  .page h1 { font-size: 1.2rem }
+  main { display: flex; flex-direction: column; gap: 10px }
+  .side-column { display: contents }
+  .notebook { order: 1 }
+}

@@ -1,6 +1,8 @@
 import icons { Icon }
 import widgets/toasts { ToastList }
 import ./game
+import ./help { Help }
+import ./keys
 import ./logbook { Logbook }
 import ./notebook { Notebook }
 import ./pond_picker { PondPicker }
@@ -10,12 +12,16 @@ import ./wind_panel { WindPanel }
 
 view Page() {
   var is_picking = false
+  var is_reading_help = false
 
-  <div class="page dark">
+  <div class="page dark" on.keydown={keys.press(event)}>
     <title>"{game.level.title} · The Sailing Stones"</title>
     <header>
       <h1>"The Sailing Stones"</h1>
       <button class="ghost" on.click={@is_picking = true}><Icon name={icons.map}/>"Ponds"</button>
+      <button class="ghost" aria-label="How to play" on.click={@is_reading_help = true}>
+        <Icon name={icons.circle_help}/><span class="wide-only">"How to play"</span>
+      </button>
     </header>
     <main>
       <Stage/>
@@ -30,6 +36,7 @@ view Page() {
       <Logbook/>
     </main>
     if @is_picking { <PondPicker on.close={@is_picking = false}/> }
+    if @is_reading_help { <Help on.close={@is_reading_help = false}/> }
     <ToastList/>
   </div>
 }

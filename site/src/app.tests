@@ -1,5 +1,5 @@
 import test_tabs { css, wait }
-import ./pages { color_on_pond, open_game, play, text_of }
+import ./pages { answer_to, color_on_pond, open_game, play, text_of }
 import ./paint/frame { Spot }
 import ./rules/wind { Wind }
 
@@ -38,4 +38,42 @@ test "after five nights the pond dries" {
   expect tab.is_visible("The pond has dried")
   bed = color_on_pond(tab, Spot { x: -44.0 })
   expect bed.r > bed.b
+}
+
+test "a night can be played, and taken back, with the keyboard alone" {
+  tab = open_game()
+  for key in ["right", "right", "left", "up", "up", "down", "b", "b"] { tab.press(key) }
+  expect text_of(tab, "li b") == "ESE 3" and tab.is_visible("Night 2 of 5")
+  for key in ["u", "h", "t"] { tab.press(key) }
+  expect tab.is_visible("Night 1 of 5") and tab.count(css(".hint")) == 1
+  expect not tab.is_checked("Trace")
+}
+
+test "a key that's held blows one wind" {
+  tab = open_game()
+  tab.key_down("b")
+  for _ in 0..4 { tab.key_repeat("b") }
+  expect tab.is_visible("Morning 1 of 5")
+}
+
+test "the game doesn't hear keys while the help is open" {
+  tab = open_game()
+  tab.click("How to play")
+  tab.press("b")
+  tab.press("escape")
+  expect tab.count(css("dialog")) == 0 and tab.is_visible("Night 1 of 5")
+}
+
+test "a phone shows the pond and its controls together, with nothing off the side" {
+  tab = open_game(address: "/?pond=8")
+  tab.resize(360, 700)
+  button = tab.bounding_box("Let it blow")
+  expect button.y + button.height < 700.0 and not tab.overflows_horizontally(css("html"))
+  play(tab, answer_to(8))
+  expect not tab.overflows_horizontally(css("html"))
+}
+
+test "nothing that's clicked at random breaks the page" {
+  set_time_limit(120s)
+  open_game(address: "/?pond=5").run_random_steps(60)
 }

@@ -1,4 +1,4 @@
-.stage { position: relative; grid-area: stage; overflow: hidden; border-radius: 14px; align-self: start }
+.stage { position: relative; grid-area: stage; overflow: hidden; border-radius: 14px; height: fit-content }
 
 canvas { display: block; width: 100%; aspect-ratio: 114 / 92 }
 canvas.aiming { cursor: crosshair; touch-action: none }
