@@ -38,10 +38,14 @@ main {
 
 .side-column { grid-area: side; display: flex; flex-direction: column; gap: 12px }
 
-button:not(.primary, .ghost, .link, .plain), a.button:not(.primary) { background: #262f55 }
-button:not(.primary, .ghost, .link, .plain):hover:enabled, a.button:not(.primary):hover { background: #323d6b }
+main button:not(.primary) { background: #262f55 }
+main button:not(.primary):hover:enabled { background: #323d6b }
 :is(button, a).primary { background: var(--amber); color: #241503 }
 :is(button, a).primary:hover { background: #ffd398 }
+
+dialog, .toast { border-color: var(--line); background: var(--panel) }
+dialog h2 { font-size: 1.5rem }
+.toasts { --toasts-inset: 60px 16px auto auto }
 
 .panel { padding: 14px; border: 1px solid var(--line); border-radius: 14px; background: var(--panel) }
 

@@ -1,4 +1,5 @@
 import icons { Icon }
+import site
 import widgets/toasts { ToastList }
 import ./game
 import ./help { Help }
@@ -9,6 +10,9 @@ import ./pond_picker { PondPicker }
 import ./stage { Stage }
 import ./verdict { Verdict }
 import ./wind_panel { WindPanel }
+
+// The built page can be served from any folder.
+const config = site.Config { base: "./" }
 
 view Page() {
   var is_picking = false

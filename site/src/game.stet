@@ -51,6 +51,8 @@ pub live wind = @playback?.morning.wind else @aim
 
 pub live has_hint = @phase != :watching and @score != 100 and @puzzle.hint(@season) is not none
 
+pub live is_untouched = @season.mornings.is_empty() and @aim == first_aim
+
 // How many mornings the player has seen to their end.
 pub live mornings_seen = @playback?.night else @season.mornings.size
 

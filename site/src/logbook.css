@@ -1,6 +1,6 @@
 .logbook { grid-area: nights; display: flex; flex-wrap: wrap; align-content: start; gap: 8px }
 
-ol { display: grid; flex: 1 1 340px; grid-template-columns: repeat(5, 1fr); gap: 6px; margin: 0; padding: 0 }
+ol { display: grid; flex: 99 1 340px; grid-template-columns: repeat(5, 1fr); gap: 6px; margin: 0; padding: 0 }
 
 li {
   display: grid;
@@ -19,7 +19,7 @@ li small { color: var(--soft); font-size: 0.75rem }
 li b { display: flex; align-items: center; gap: 3px; font-size: 0.85rem; white-space: nowrap }
 
 svg { width: 14px; fill: none; stroke: var(--amber); stroke-width: 2; stroke-linecap: round }
-button { height: 44px }
+button { flex: 1 1 auto; height: 44px }
 
 p { flex-basis: 100%; min-height: 2.8em; color: #d5dcf2; line-height: 1.4 }
 p.hint { color: var(--amber) }

@@ -13,7 +13,7 @@ live status = if game.hint is some(hint) {
   count = game.season.mornings.size
   "Morning {count}: {report(game.season.stones_after(count - 1), morning)}"
 } else {
-  "Drag on the pond to aim the wind, so that the stones will follow the ranger's lines. Then let it blow."
+  "You have five winds to make the trails in the ranger's sketch. Point the arrows along the first stretch of the lines, and let it blow."
 }
 
 pub view Logbook() {

@@ -13,4 +13,19 @@ h2 {
   pointer-events: none;
 }
 
-.skip { position: absolute; right: 12px; bottom: 12px; background: rgb(11 15 32 / 0.75) }
+.skip { position: absolute; right: 12px; bottom: 12px }
+
+.coaching {
+  position: absolute;
+  inset: auto 12px 12px;
+  width: fit-content;
+  margin-inline: auto;
+  padding: 0.4em 1.1em;
+  border: 1px solid rgb(245 189 116 / 0.5);
+  border-radius: 99px;
+  background: rgb(11 15 32 / 0.85);
+  color: var(--amber);
+  font-size: clamp(0.8rem, 1.6vw, 1rem);
+  text-align: center;
+  pointer-events: none;
+}

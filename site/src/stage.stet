@@ -70,7 +70,8 @@ fn point_under(event: PointerEvent) -> Point {
 }
 
 fn start_drag(event: PointerEvent) {
-  if @drag is not none or event.button != 0 or game.phase != :aiming { return }
+  if @drag is some(drag) and drag.pointer != event.id { return }
+  if event.button != 0 or game.phase != :aiming { return }
   @drag = Drag { pointer: event.id, from: point_under(event), aim_before: game.aim }
 }
 
@@ -111,6 +112,9 @@ pub view Stage() {
       on.mount={await animate(element)}
     ></canvas>
     <h2>{@title}</h2>
+    if game.is_untouched {
+      <p class="coaching">"Drag on the pond to aim tonight's wind"</p>
+    }
     if game.phase == :watching {
       <button class="skip small" on.click={game.skip()}>
         <Icon name={icons.fast_forward}/>"Skip"

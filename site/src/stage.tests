@@ -15,6 +15,7 @@ fn wind_shown(tab: BrowserTab) -> Text { text_of(tab, "output b") }
 
 test "a drag aims the wind along it, at 4 m for each unit of force, until it's let go" {
   tab = open_game()
+  expect tab.count(css(".coaching")) == 1
   point_at(tab, 10.0, 5.0)
   tab.pointer_down()
   point_at(tab, 1.5, -3.5)
@@ -22,7 +23,7 @@ test "a drag aims the wind along it, at 4 m for each unit of force, until it's l
   point_at(tab, 10.0, 25.0)
   tab.pointer_up()
   point_at(tab, 40.0, 0.0)
-  expect wind_shown(tab) == "Toward S | Force 5"
+  expect wind_shown(tab) == "Toward S | Force 5" and tab.count(css(".coaching")) == 0
 }
 
 test "a click that barely moves leaves the wind alone" {

@@ -62,8 +62,14 @@ pub fn paint_scene(canvas: HTMLCanvasElement, mud: HTMLCanvasElement, scene: Sce
     faded(pen, scene.mood.guides, () => paint_guides(pen, scene.morning, pixel))
   }
 
-  for i, stone in scene.morning.stones {
-    paint_stone(pen, stone, scene.stone_spot(i), daylight, pixel)
+  paint_stones(pen, scene, pixel)
+}
+
+// Stones are drawn large enough to overlap, so the boulders go underneath.
+fn paint_stones(pen: Pen, scene: Scene, pixel: F64) {
+  stones = scene.morning.stones
+  for i in stones.sorted_indexes((a, b) => a.is_boulder() and not b.is_boulder()) {
+    paint_stone(pen, stones[i], scene.stone_spot(i), scene.mood.daylight, pixel)
   }
 }
 
