@@ -12,7 +12,7 @@
   --amber: #f5bd74;
 }
 
-html, body { background: var(--night) }
+:root, body { background: var(--night) }
 
 h1, h2, h3 { font-family: var(--font-heading); font-weight: 500; letter-spacing: 0 }
 .page :is(h1, h2, h3, p) { margin-block: 0 }

@@ -49,7 +49,7 @@ pub live score = if @season.is_over() {
 // The wind that's blowing, or else the one that's being aimed.
 pub live wind = @playback?.morning.wind else @aim
 
-pub live has_hint = @phase != :watching and @score != 100 and @puzzle.hint(@season) is not none
+pub live has_hint = @phase != :watching and @score != 100
 
 pub live is_untouched = @season.mornings.is_empty() and @aim == first_aim
 

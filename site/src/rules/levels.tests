@@ -1,4 +1,5 @@
 import ./puzzle { Puzzle }
+import ./season { Season }
 
 fn answer_to(level: Level) -> Text {
   Puzzle(level.recipe).answer.winds().map(wind => "{wind.heading.label} {wind.force}").join(", ")
@@ -16,6 +17,14 @@ test "the numbered ponds don't change" {
     "ENE 4, ESE 3, NE 5, SE 4, ENE 4",
     "SSE 3, ESE 3, N 4, ESE 5, NE 5",
   ]
+}
+
+test "a hint doesn't fault a wind that's as good as the ranger's" {
+  // The ranger saw force 6, but all the ice grounds at force 5 too.
+  puzzle = Puzzle(numbered[2].recipe)
+  season = Season(puzzle.answer.playa, winds: [Wind { heading: :wsw, force: 5 }])
+  expect season.stones() != puzzle.answer.stones_after(1)
+  expect puzzle.hint(season) == some(:blow_toward(:se))
 }
 
 test "each kind of pond is found by its id" (number: WildNumber, date: time.Date) {

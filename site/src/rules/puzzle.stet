@@ -55,12 +55,18 @@ pub fn Puzzle.marks(self, stones: [Stone]) -> List<Mark> {
 // Nights count from 0.
 pub type Hint = went_astray(night: Int) | blow_toward(Heading)
 
+// Several winds can leave much the same trails, as when all the ice grounds. So a night has only
+// gone astray if the ranger's later winds can no longer give a perfect match.
 pub fn Puzzle.hint(self, season: Season) -> Hint? {
-  for night, morning in season.mornings {
-    seen = @answer.mornings[night]
-    if @sketched.any(i => morning.stones[i].at != seen.stones[i].at) { return :went_astray(night) }
-  }
-
-  tonight = try @answer.mornings.get(season.mornings.size)
+  winds = season.winds()
+  var sound = winds.size
+  while sound > 0 and not @can_be_finished(winds[..sound]) { sound -= 1 }
+  if sound < winds.size { return :went_astray(sound) }
+  tonight = try @answer.mornings.get(sound)
   :blow_toward(tonight.wind.heading)
+}
+
+fn Puzzle.can_be_finished(self, winds: [Wind]) -> Bool {
+  finished = Season(@answer.playa, winds: winds.list() + @answer.winds()[winds.size..].list())
+  @marks(finished.stones()).all(mark => mark.likeness.is_perfect())
 }
