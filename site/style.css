@@ -52,7 +52,9 @@ dialog h2 { font-size: 1.5rem }
 /* In a narrow window, the pond comes first, with the wind's controls right under it. */
 @media (max-width: 860px) {
   .page { padding-inline: 8px }
-  .page h1 { font-size: 1.2rem }
+  .page h1 { font-size: 1.1rem }
+  .page > header { gap: 0 }
+  .page > header button { padding-inline: 8px }
   main { display: flex; flex-direction: column; gap: 10px }
   .side-column { display: contents }
   .notebook { order: 1 }

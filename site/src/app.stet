@@ -7,6 +7,7 @@ import ./keys
 import ./logbook { Logbook }
 import ./notebook { Notebook }
 import ./pond_picker { PondPicker }
+import ./sound
 import ./stage { Stage }
 import ./verdict { Verdict }
 import ./wind_panel { WindPanel }
@@ -23,6 +24,14 @@ view Page() {
     <header>
       <h1>"The Sailing Stones"</h1>
       <button class="ghost" on.click={@is_picking = true}><Icon name={icons.map}/>"Ponds"</button>
+      <button
+        class="ghost icon"
+        aria-label="Sound"
+        aria-pressed={sound.is_on}
+        on.click={sound.toggle()}
+      >
+        <Icon name={if sound.is_on { icons.volume_2 } else { icons.volume_x }}/>
+      </button>
       <button class="ghost" aria-label="How to play" on.click={@is_reading_help = true}>
         <Icon name={icons.circle_help}/><span class="wide-only">"How to play"</span>
       </button>

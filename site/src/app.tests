@@ -1,5 +1,5 @@
 import test_tabs { css, wait }
-import ./pages { answer_to, color_on_pond, open_game, play, text_of }
+import ./pages { aim, answer_to, color_on_pond, open_game, play, text_of }
 import ./paint/frame { Spot }
 import ./rules/wind { Wind }
 
@@ -71,6 +71,19 @@ test "a phone shows the pond and its controls together, with nothing off the sid
   expect button.y + button.height < 700.0 and not tab.overflows_horizontally(css("html"))
   play(tab, answer_to(8))
   expect not tab.overflows_horizontally(css("html"))
+}
+
+test "sound can be turned on and off during a morning that splits and grounds" {
+  tab = open_game(address: "/?pond=4")
+  expect tab.attribute("Sound", "aria-pressed") == "false"
+  tab.click("Sound")
+  aim(tab, answer_to(4)[0])
+  tab.click("Let it blow")
+  wait(5s)
+  expect tab.attribute("Sound", "aria-pressed") == "true"
+  tab.click("Sound")
+  wait(2s)
+  expect tab.attribute("Sound", "aria-pressed") == "false" and tab.is_visible("Night 2 of 5")
 }
 
 test "nothing that's clicked at random breaks the page" {
