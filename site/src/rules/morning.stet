@@ -130,6 +130,13 @@ fn Morning.catch_loose_stones(edit self) {
     }
   }
 
+  // No stone is left loose inside a sheet that's afloat.
+  claim every i, stone in @stones {
+    if @holders[i] is none {
+      every sheet in @sheets { sheet.is_aground or not sheet.outline.contains(stone.at) }
+    }
+  }
+
   for index, stone in @stones {
     if @holders[index] is not none { continue }
     @holders[index] = @sheets.find_where(it => not it.is_aground and it.outline.contains(stone.at))
@@ -187,6 +194,11 @@ fn Morning.split_at(edit self, stone: Int) {
 
   // The sheet lets go of that stone, and of no other.
   claim every i, holder in old @holders { (@holders[i] is none) == (holder is none or i == stone) }
+
+  // One sheet becomes two, and every other sheet keeps its shape and its stones.
+  claim @sheets.size == old @sheets.size + 1
+  claim every i, other in old @sheets { old @holders[stone] == i or @sheets[i] == other }
+  claim every i, holder in old @holders { holder == old @holders[stone] or @holders[i] == holder }
 
   sheet = @pusher_of(stone) else panic("only a moving sheet can be overloaded")
   at = @stones[stone].at
