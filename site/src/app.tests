@@ -22,6 +22,21 @@ test "the buttons turn the wind around the compass, and keep its force from 1 to
   expect text_of(tab, "#force > *") == "Force 6 | drifts 24 m" and tab.is_disabled("Stronger")
 }
 
+test "the forecast follows the wind, and the morning bears it out" {
+  // The strength is first below 56 at tick 17, when 66 × 17 / 100 has reached 11.
+  tab = open_game(address: "/?pond=4")
+  aim(tab, Wind { heading: :s, force: 2 })
+  expect tab.texts(css(".forecast p")) == [
+    "The ice holds 6 of 6 stones. Its strength falls from 66 to 34 by noon.",
+    "Karen 14 kg × 2 = 28, the ice can bear it",
+  ]
+  expect tab.count(css(".splits")) == 0
+  aim(tab, Wind { heading: :s, force: 4 })
+  expect text_of(tab, ".splits") == "Karen 14 kg × 4 = 56, too much at 8:42"
+  play(tab, [Wind { heading: :s, force: 4 }])
+  expect tab.has_text(css("#status"), "The ice split around Karen at 8:42.")
+}
+
 test "a morning plays out, and then the next night falls" {
   tab = open_game()
   tab.double_click("Let it blow")

@@ -15,6 +15,8 @@ test "the logbook lists the winds so far, and reports on the latest morning" {
   play(tab, [south_1])
   expect text_of(tab, "li b") == "W 5 | S 1"
   expect text_of(tab, "li[aria-current]") == "Night 3"
+  expect text_of(tab, "#status").starts_with("Morning 2: ")
+  expect tab.attribute(css("li:first-child path"), "transform") == "rotate(270)"
 }
 
 test "taking back a night brings back its wind, even while its morning plays" {

@@ -1,8 +1,9 @@
 import test_tabs { BrowserTab, css, open_blank_tab, wait }
-import ./pages { color_on_pond, open_game, pixel_at, text_of }
+import ./pages { aim, brightness, color_on_pond, open_game, pixel_at, text_of }
 import ./paint/frame { Spot, spot_of }
 import ./rules/levels { numbered }
 import ./rules/puzzle { Puzzle }
+import ./rules/wind { Wind }
 
 with test_tabs
 
@@ -84,4 +85,18 @@ test "a stone's arrow ends where the morning then leaves the stone" {
     color = color_on_pond(tab, start + Spot { x: east })
     expect (color.r + 25 > color.b) == is_brown
   }
+}
+
+test "the ice is drawn where the rules have it, at dawn and as it drifts" {
+  // The first sheet reaches from about 26 m west of the middle to 26 m east.
+  tab = open_game()
+  (west_side, east_side) = (Spot { x: -20.0, y: 6.0 }, Spot { x: 16.0, y: 5.0 })
+  water = brightness(color_on_pond(tab, Spot { x: -40.0, y: 6.0 }))
+  for spot in [west_side, east_side] { expect brightness(color_on_pond(tab, spot)) > water + 40 }
+
+  aim(tab, Wind { heading: :w, force: 5 })
+  tab.click("Let it blow")
+  wait(5.25s)
+  ice = brightness(color_on_pond(tab, Spot { x: -40.0, y: 6.0 }))
+  expect brightness(color_on_pond(tab, east_side)) < ice - 30
 }

@@ -6,8 +6,8 @@ import ./frame { Spot, height, horizon, jitter, noise, top, west, width }
 import ./light { Shades }
 
 const sunlight = Shades { night: (58, 74, 142), dawn: (250, 206, 200), noon: (255, 255, 255) }
-const far_water = Shades { night: (24, 44, 98), dawn: (170, 124, 156), noon: (132, 178, 208) }
-const near_water = Shades { night: (8, 20, 56), dawn: (48, 76, 142), noon: (70, 128, 170) }
+const far_water = Shades { night: (24, 44, 98), dawn: (170, 124, 156), noon: (96, 152, 198) }
+const near_water = Shades { night: (8, 20, 56), dawn: (48, 76, 142), noon: (44, 106, 160) }
 
 // This has thousands of cracks, so the scene paints it once and keeps it.
 pub fn paint_mud(pen: Pen) {
