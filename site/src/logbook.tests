@@ -12,10 +12,12 @@ test "the logbook lists the winds so far, and reports on the latest morning" {
   expect tab.count(css("li b")) == 0 and tab.is_disabled("Take back")
   play(tab, [west_5])
   expect text_of(tab, "#status") == "Morning 1: 4 of the 4 stones moved."
-  play(tab, [south_1])
-  expect text_of(tab, "li b") == "W 5 | S 1"
+
+  // Cora has been carried west of where the second night's ice forms.
+  play(tab, [Wind { heading: :nnw, force: 3 }])
+  expect text_of(tab, "li b") == "W 5 | NNW 3"
   expect text_of(tab, "li[aria-current]") == "Night 3"
-  expect text_of(tab, "#status").starts_with("Morning 2: ")
+  expect text_of(tab, "#status") == "Morning 2: 3 of the 4 stones moved."
   expect tab.attribute(css("li:first-child path"), "transform") == "rotate(270)"
 }
 

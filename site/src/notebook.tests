@@ -1,4 +1,4 @@
-import test_tabs { wait }
+import test_tabs { css, wait }
 import ./pages { brightness, color_in_sketch, color_on_pond, open_game }
 import ./paint/frame { Spot, spot_of }
 import ./rules/levels { numbered }
@@ -18,6 +18,17 @@ test "the sketch has a dark dot where each stone should end, at any size" {
   }
 
   expect color_in_sketch(tab, Spot { x: -45.0 }).a < 50
+}
+
+test "the sketch turns to the pond that's picked, and follows each of its trails" {
+  tab = open_game()
+  tab.click("Ponds")
+  tab.click(css("a b", text: "7. The Three Sisters"))
+  for stone in Puzzle(numbered[6].recipe).answer.stones().last_items(3) {
+    for i in 20..stone.trail.size by 20 {
+      expect color_in_sketch(tab, spot_of(stone.trail[i])).a > 120
+    }
+  }
 }
 
 test "tracing lays the sketch over the pond, until it's switched off" {

@@ -1,5 +1,5 @@
 import test_tabs { BrowserTab, css, open_blank_tab, wait }
-import ./pages { aim, brightness, color_on_pond, open_game, pixel_at, text_of }
+import ./pages { aim, brightness, color_on_pond, open_game, pixel_at, play, text_of }
 import ./paint/frame { Spot, spot_of }
 import ./rules/levels { numbered }
 import ./rules/puzzle { Puzzle }
@@ -85,6 +85,27 @@ test "a stone's arrow ends where the morning then leaves the stone" {
     color = color_on_pond(tab, start + Spot { x: east })
     expect (color.r + 25 > color.b) == is_brown
   }
+}
+
+test "an arrow turns red at a stone that will split the ice" {
+  tab = open_game(address: "/?pond=4")
+  karen = spot_of(Puzzle(numbered[3].recipe).answer.playa.stones[5].at)
+  for (force, is_red) in [(2, false), (4, true)] {
+    aim(tab, Wind { heading: :n, force })
+    wait(500ms)
+    arrow = color_on_pond(tab, karen + Spot { y: -5.0 })
+    expect arrow.r > 200 and (arrow.g < 160) == is_red
+  }
+}
+
+test "a stone in open water has no arrow" {
+  tab = open_game()
+  play(tab, [Wind { heading: :w, force: 5 }])
+  aim(tab, Wind { heading: :s, force: 2 })
+  wait(2s)
+  stones = Puzzle(numbered[0].recipe).answer.stones_after(1).list()
+  has_arrows = stones.map(it => color_on_pond(tab, spot_of(it.at) + Spot { y: 5.0 }).r > 200)
+  expect has_arrows == [true, true, false, true]
 }
 
 test "the ice is drawn where the rules have it, at dawn and as it drifts" {

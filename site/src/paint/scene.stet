@@ -4,6 +4,7 @@ import ../rules/morning { Morning }
 import ../rules/point { Point }
 import ../rules/pond { Pond }
 import ../rules/stone { Stone }
+import ./air { paint_guides, paint_gusts, paint_splits }
 import ./brush { Pen, faded, fit, look_at }
 import ./frame { Spot, height, spot_of, top, west, width }
 import ./ground { paint_mud, paint_sunlight, paint_water }
@@ -12,7 +13,6 @@ import ./mood { Mood }
 import ./sketch { paint_tracing }
 import ./sky { paint_sky }
 import ./stones { paint_stone, paint_strays, paint_trail }
-import ./wind { paint_guides, paint_gusts, paint_splits }
 
 // The morning is `lead` ticks ahead of the picture, which lets things glide between ticks.
 pub data Scene {
