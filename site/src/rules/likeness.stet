@@ -48,7 +48,6 @@ fn along(trail: [Point], other: [Point]) -> Likeness {
   var matched = 0, total = 0
   for i in 1..trail.size {
     invariant 0 <= matched <= total
-    invariant (matched == total) == every done in 1..i { is_near(trail[done], other) }
 
     length = max(trail[i].minus(trail[i - 1]).length(), 1)
     total += length

@@ -104,12 +104,10 @@ pub fn Morning.advance(edit self, pond: Pond) {
 
 spec fn has_followed(morning: Morning, stone: Int, before: Stone) -> Bool {
   now = morning.stones[stone]
-  match morning.holders[stone] {
-    some(sheet) if not morning.sheets[sheet].is_aground => now.at
-        == before.at.plus(morning.wind.step(morning.sheets[sheet].veer))
-      and now.trail == before.trail + [now.at]
-    else => now == before
-  }
+  holder = morning.holders[stone] else return now == before
+  sheet = morning.sheets[holder]
+  if sheet.is_aground { return now == before }
+  now.at == before.at.plus(morning.wind.step(sheet.veer)) and now.trail == before.trail + [now.at]
 }
 
 pub fn Morning.finish(edit self, pond: Pond) {
@@ -259,13 +257,8 @@ fn Morning.push(edit self) {
 
   // The ice moves by the same step as its stones.
   claim every i, sheet in old @sheets {
-    step = @wind.step(sheet.veer)
-    @sheets[i]
-      == if sheet.is_aground {
-        sheet
-      } else {
-        Sheet { ..sheet, outline: sheet.outline.shifted(step) }
-      }
+    moved = Sheet { ..sheet, outline: sheet.outline.shifted(@wind.step(sheet.veer)) }
+    @sheets[i] == if sheet.is_aground { sheet } else { moved }
   }
 
   for stone in 0..@stones.size {
