@@ -19,6 +19,11 @@ test "the numbered ponds don't change" {
   ]
 }
 
+test "the wild and daily ponds don't change" {
+  expect find_level("wild-7").map(answer_to) == "NNW 6, WSW 4, SSW 5, WSW 4, SSE 3"
+  expect find_level("2027-01-09").map(answer_to) == "WNW 4, WSW 4, N 2, W 4, N 4"
+}
+
 test "a hint doesn't fault a wind that's as good as the ranger's" {
   // The ranger saw force 6, but all the ice grounds at force 5 too.
   puzzle = Puzzle(numbered[2].recipe)

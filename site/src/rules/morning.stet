@@ -91,8 +91,31 @@ pub fn Morning.advance(edit self, pond: Pond) {
     @stones[i].at == before.at or before.weight * @wind.force <= old @strength()
   }
 
+  // A stone ends up held only if ice could reach it, and then it's let go only for its load.
+  claim every i, stone in old @stones {
+    if @holders[i] is none {
+      not is_in_reach(old self, i) or stone.weight * @wind.force > old @strength()
+    } else {
+      is_in_reach(old self, i)
+    }
+  }
+
+  // No sheet moves onto land, and none grounds unless land is in its way.
+  claim every i, sheet in @sheets {
+    if sheet.is_aground {
+      (i < old @sheets.size and (old @sheets)[i].is_aground)
+        or pond.grounds(sheet.outline.shifted(@wind.step(sheet.veer)))
+    } else {
+      not pond.grounds(sheet.outline)
+    }
+  }
+
   @catch_loose_stones()
   while @most_overloaded() is some(stone) {
+    invariant every i, sheet in @sheets {
+      if sheet.is_aground { i < old @sheets.size and (old @sheets)[i].is_aground }
+    }
+
     decreases @holders.count(holder => holder is not none)
 
     @split_at(stone)
@@ -100,6 +123,13 @@ pub fn Morning.advance(edit self, pond: Pond) {
 
   @ground_sheets(pond)
   @push()
+}
+
+// The stone is already held, or lies inside a sheet that's afloat.
+spec fn is_in_reach(morning: Morning, stone: Int) -> Bool {
+  at = morning.stones[stone].at
+  morning.holders[stone] is not none
+    or any sheet in morning.sheets { not sheet.is_aground and sheet.outline.contains(at) }
 }
 
 spec fn has_followed(morning: Morning, stone: Int, before: Stone) -> Bool {
