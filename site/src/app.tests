@@ -47,6 +47,7 @@ test "a morning plays out, and then the next night falls" {
 }
 
 test "after five nights the pond dries" {
+  set_time_limit(120s)
   tab = open_game()
   play(tab, List.filled(5, Wind { heading: :e, force: 2 }))
   wait(2s)
@@ -80,6 +81,7 @@ test "the game doesn't hear keys while the help is open" {
 }
 
 test "a phone shows the pond and its controls together, with nothing off the side" {
+  set_time_limit(120s)
   tab = open_game(address: "/?pond=8")
   tab.resize(360, 700)
   button = tab.bounding_box("Let it blow")

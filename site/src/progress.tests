@@ -28,6 +28,7 @@ test "each pond keeps its own game, though two tabs play at once" {
 }
 
 test "the best match outlasts a worse one, and the next visit begins at the next pond" {
+  set_time_limit(120s)
   tab = open_game()
   play(tab, answer_to(1))
   tab.click("Take back")

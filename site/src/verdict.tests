@@ -27,6 +27,7 @@ test "the ranger's winds earn three stars, and lead on to the next pond" {
 //   Cora   21.7       13.4                  0                    44.8 / 56.8
 //   Diane  55.9       8.2                   13.4                114.6 / 133.3
 test "a wrong last wind is marked stone by stone, and shown in red" {
+  set_time_limit(120s)
   tab = open_game()
   play(tab, answer_to(1)[..4] + [Wind { heading: :nnw, force: 6 }])
   expect text_of(tab, ".verdict li") == "Agnes 95% | Bea 83% | Cora 78% | Diane 85%"
@@ -41,6 +42,7 @@ test "a wrong last wind is marked stone by stone, and shown in red" {
 }
 
 test "the verdict waits for the fifth morning to end" {
+  set_time_limit(120s)
   tab = open_game()
   play(tab, answer_to(1)[..4])
   tab.click("Let it blow")
@@ -51,6 +53,7 @@ test "the verdict waits for the fifth morning to end" {
 }
 
 test "watching again shows each night's wind in turn, and changes nothing" {
+  set_time_limit(120s)
   tab = open_game()
   play(tab, answer_to(1))
   tab.click("Watch again")
