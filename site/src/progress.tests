@@ -50,3 +50,16 @@ test "the game can be played when what's saved is damaged, or nothing can be sav
   play(tab, answer_to(1)[..1])
   expect tab.is_visible("Night 2 of 5")
 }
+
+// rules/pins.tests pins the trails. This pins how a game is stored, and runs the rules as
+// JavaScript.
+test "a game that the first version saved still opens, with the same winds and marks" {
+  tab = open_game()
+  tab.store(:local, "sailing-stones", `{"ponds":{"5":{"winds":"1h1m130z2g","best":99}}}`)
+  tab.visit("/?pond=5")
+  expect text_of(tab, ".logbook li b") == "ESE 4 | SW 4 | SSE 3 | ENE 3 | S 6"
+  expect text_of(tab, ".verdict li")
+    == "Agnes 66% | Bea 72% | Cora 84% | Diane 57% | Edith 88% | Ida 86% | June 84% | Karen 100%"
+  tab.click("Take back")
+  expect tab.stored(:local, "sailing-stones") == `{"ponds":{"5":{"winds":"1h1m130z","best":99}}}`
+}
