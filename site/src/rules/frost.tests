@@ -1,7 +1,10 @@
 import random
 import ./landscape { new_pond, new_stones }
+import ./levels { find_level }
 import ./morning { Morning }
+import ./puzzle { Puzzle, Recipe }
 import ./wind { Wind }
+import ./wind_code
 
 test "sheets start afloat, and none overlaps another" (seed: u32) {
   var rng = random.new(seed)
@@ -14,23 +17,59 @@ test "sheets start afloat, and none overlaps another" (seed: u32) {
   }
 }
 
-// A stone that's right beside a crack can be a few centimeters outside its piece.
-fn is_touching(sheet: Outline, at: Point) -> Bool {
-  [-100, 0, 100].any(x => [-100, 0, 100].any(y => sheet.contains(at.plus(Point { x, y }))))
+fn distance_to_edge(at: Point, from: Point, to: Point) -> F64 {
+  (east, south) = (F64(to.x - from.x), F64(to.y - from.y))
+  (x, y) = (F64(at.x - from.x), F64(at.y - from.y))
+  along = ((x * east + y * south) / max(east * east + south * south, 1.0)).clamp(0.0, 1.0)
+  (x - along * east).hypot(y - along * south)
 }
 
-test "on real ice, a stone that moves is in its sheet and in the water" (seed: u32, wind: Wind) {
-  set_time_limit(120s)
-  var rng = random.new(seed)
-  pond = new_pond(edit rng, 2)
-  ice = freeze(edit rng, pond, Climate { pieces: 5, melted: 1, strength: 40 })
-  var morning = Morning(new_stones(edit rng, 8, 3), ice, wind)
+// A stone that's right beside a crack can be a few centimeters outside its piece.
+fn is_touching(sheet: Outline, at: Point) -> Bool {
+  if sheet.contains(at) { return true }
+  for i, corner in sheet.corners {
+    next = sheet.corners[(i + 1) % sheet.corners.size]
+    if distance_to_edge(at, corner, next) <= 100.0 { return true }
+  }
+
+  false
+}
+
+fn expect_a_natural_drift(take morning: Morning, pond: Pond) {
   while not morning.is_over() {
+    held_before = copy morning.holders
     morning.advance(pond)
     for index, stone in morning.stones {
+      if held_before[index] is not none and morning.holders[index] is none {
+        expect morning.splits.last_where(it => it.stone == index)?.tick == morning.tick - 1
+      }
+
       sheet = morning.pusher_of(index) else continue
       expect is_touching(morning.sheets[sheet].outline, stone.at)
       expect pond.shore.contains(stone.at) and not pond.bars.any(bar => bar.contains(stone.at))
     }
   }
+}
+
+test "on real ice, a stone moves in its sheet and in the water, until it splits the ice" (
+  seed: u32,
+  wind: Wind,
+) {
+  set_time_limit(120s)
+  var rng = random.new(seed)
+  pond = new_pond(edit rng, 2)
+  ice = freeze(edit rng, pond, Climate { pieces: 5, melted: 1, strength: 40 })
+  expect_a_natural_drift(Morning(new_stones(edit rng, 8, 3), ice, wind), pond)
+}
+
+// A search of 800,000 mornings found these. In the last night of each game, a stone is just outside
+// the narrow tip of its piece.
+test "a stone at the very tip of a piece is still pushed" {
+  (id, code) =
+    each(("5", "1n242a1a23"), ("8", "132m"), ("wild-344", "1m20"), ("wild-620", "20112g10"))
+  level = find_level(id) else panic("there's no such pond")
+  winds = wind_code.decode(code) else panic("those aren't winds")
+  night = winds.size - 1
+  season = Puzzle(Recipe { ..level.recipe, winds: winds[..night].list() }).answer
+  expect_a_natural_drift(season.dawn(night, winds[night]), season.playa.pond)
 }

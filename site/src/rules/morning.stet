@@ -1,6 +1,6 @@
 // One morning's drift. In each tick, sheets catch loose stones, split at stones that overload them,
 // ground on land, and then push the stones that they hold.
-import ./outline { Outline }
+import ./outline { Outline, is_shifted, is_within_10_cm, keeps_up }
 import ./point { Line, Point }
 import ./pond { Pond }
 import ./sheet { Sheet }
@@ -39,6 +39,10 @@ pub type Morning {
   claim @holders.size == @stones.size
   claim every holder in @holders {
     if holder is some(sheet) { 0 <= sheet < @sheets.size }
+  }
+  // No sheet holds a stone from afar.
+  claim every i, holder in @holders {
+    if holder is some(sheet) { is_within_10_cm(@sheets[sheet].outline, @stones[i].at) }
   }
 
 pub fn Morning.new(stones: [Stone], ice: Ice, wind: Wind) -> Morning {
@@ -91,10 +95,10 @@ pub fn Morning.advance(edit self, pond: Pond) {
     @stones[i].at == before.at or before.weight * @wind.force <= old @strength()
   }
 
-  // A stone ends up held only if ice could reach it, and then it's let go only for its load.
-  claim every i, stone in old @stones {
+  // A stone ends up held only if ice could reach it, and then it's let go only in a split.
+  claim every i in 0..@stones.size {
     if @holders[i] is none {
-      not is_in_reach(old self, i) or stone.weight * @wind.force > old @strength()
+      not is_in_reach(old self, i) or @splits.size > old @splits.size
     } else {
       is_in_reach(old self, i)
     }
@@ -220,8 +224,12 @@ fn Morning.split_at(edit self, stone: Int) {
   proved require is_worst(self, stone)
   claim identical(self, Morning { ..old self, sheets: @sheets, holders: @holders, splits: @splits })
 
-  // The sheet lets go of that stone, and of no other.
-  claim every i, holder in old @holders { (@holders[i] is none) == (holder is none or i == stone) }
+  // The sheet lets go of that stone, and takes hold of none.
+  claim every i, holder in old @holders {
+    if holder is none or i == stone { @holders[i] is none }
+  }
+
+  claim @splits.size == old @splits.size + 1
 
   // One sheet becomes two, and every other sheet keeps its shape and its stones.
   claim @sheets.size == old @sheets.size + 1
@@ -239,9 +247,11 @@ fn Morning.split_at(edit self, stone: Int) {
   @sheets.push(right)
   @holders[stone] = none
   for index, other in @stones {
-    if @holders[index] == sheet and crack.side_of(other.at) >= 0 {
-      @holders[index] = @sheets.size - 1
-    }
+    if @holders[index] != sheet { continue }
+
+    // A crack that runs along a sheet's edge can leave no ice at all beside a stone that's in it.
+    piece = if crack.side_of(other.at) >= 0 { @sheets.size - 1 } else { sheet }
+    @holders[index] = if @sheets[piece].outline.touches(other.at) { piece } else { none }
   }
 }
 
@@ -291,13 +301,34 @@ fn Morning.push(edit self) {
     @sheets[i] == if sheet.is_aground { sheet } else { moved }
   }
 
-  for stone in 0..@stones.size {
-    if @pusher_of(stone) is some(sheet) { @stones[stone].slide(@step_of(sheet)) }
+  for stone, holder in @holders {
+    sheet = @sheets[holder else continue]
+    if not sheet.is_aground { @stones[stone].slide(@wind.step(sheet.veer)) }
   }
 
-  for edit sheet in @sheets {
+  for index, edit sheet in @sheets {
+    invariant every i in 0..index {
+      before = (old @sheets)[i]
+      before.is_aground or is_shifted(@sheets[i].outline, before.outline, @wind.step(before.veer))
+    }
+
     if not sheet.is_aground {
       sheet.outline = sheet.outline.shifted(@wind.step(sheet.veer))
+    }
+  }
+
+  prove every i, holder in @holders {
+    if holder is some(sheet) { is_within_10_cm(@sheets[sheet].outline, @stones[i].at) }
+  } by {
+    if holder is some(sheet) and not @sheets[sheet].is_aground {
+      before = (old @sheets)[sheet]
+      keeps_up(
+        before.outline,
+        @sheets[sheet].outline,
+        (old @stones)[i].at,
+        @stones[i].at,
+        @wind.step(before.veer),
+      )
     }
   }
 

@@ -87,6 +87,23 @@ test "of two equally overloaded stones, the first splits the sheet first" {
   expect blown_east(6, stones, one_sheet(50)).splits.map(split => split.stone) == [0, 1]
 }
 
+// Karen is so near to the sheet's south edge that her crack leaves no ice to the south of it.
+fn split_along_the_edge(pebble_at: Point) -> Morning {
+  stones = [Stone("Karen", 14, Point { y: 9990 }), Stone("Agnes", 2, pebble_at)]
+  blown_east(6, stones, one_sheet(50))
+}
+
+test "a stone that a crack leaves with no ice beside it stays where it is" {
+  at = Point { x: 5000, y: each(9990, 9995) }
+  morning = split_along_the_edge(at)
+  expect morning.stones[1].trail == [at] and morning.holders[1] is none
+}
+
+test "a stone that lies in a crack goes with the piece on its side" {
+  morning = split_along_the_edge(Point { x: 5000, y: 9989 })
+  expect morning.stones[1].at == Point { x: 5000 + 50 * 443, y: 9989 - 50 * 183 }
+}
+
 test "a grounded sheet doesn't split, however weak it gets" {
   pond = Pond { shore: box(-100, -100, 11, 100) }
   morning = blown_east(4, [Stone("Karen", 10, place(0, 0))], one_sheet(50), pond: pond)

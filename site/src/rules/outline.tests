@@ -18,6 +18,20 @@ test "a bay is outside the outline that curves around it" {
   expect not horseshoe.contains(Point { x: 5, y: 3 })
 }
 
+type Offset = Int where -130 <= it <= 130
+
+test "a point touches an outline up to 10 cm from its edge" (x: Offset, y: Offset) {
+  // Beside the long edge, a step of 10 cm both west and north takes 200 off x + y.
+  triangle = ring([(0, 0), (900, 0), (0, 900)])
+  for near in [Point {}, Point { x: 900 }, Point { y: 450 }, Point { x: 550, y: 550 }] {
+    at = near.plus(Point { x, y })
+    expect triangle.touches(at)
+      == (-100 <= at.x <= 1000 and -100 <= at.y <= 1000 and at.x + at.y <= 1100)
+  }
+}
+
+expect not ring([]).touches(Point {})
+
 test "a cut keeps what's on the line's right" {
   north = Line { through: Point { x: 7, y: 0 }, along: Point { y: -1 } }
   expect square().right_of(north) == ring([(7, 0), (10, 0), (10, 10), (7, 10)])
