@@ -62,14 +62,30 @@ test "on real ice, a stone moves in its sheet and in the water, until it splits 
   expect_a_natural_drift(Morning(new_stones(edit rng, 8, 3), ice, wind), pond)
 }
 
-// A search of 800,000 mornings found these. In the last night of each game, a stone is just outside
-// the narrow tip of its piece.
-test "a stone at the very tip of a piece is still pushed" {
-  (id, code) =
-    each(("5", "1n242a1a23"), ("8", "132m"), ("wild-344", "1m20"), ("wild-620", "20112g10"))
+// The morning that the last of these winds begins, on the pond that has this id.
+fn last_dawn(id: Str, code: Str) -> (Morning, Pond) {
   level = find_level(id) else panic("there's no such pond")
   winds = wind_code.decode(code) else panic("those aren't winds")
   night = winds.size - 1
   season = Puzzle(Recipe { ..level.recipe, winds: winds[..night].list() }).answer
-  expect_a_natural_drift(season.dawn(night, winds[night]), season.playa.pond)
+  (season.dawn(night, winds[night]), season.playa.pond)
+}
+
+// A search of 800,000 mornings found these, in each of which a stone is just outside the narrow tip
+// of its piece.
+test "a stone at the very tip of a piece is still pushed" {
+  (id, code) =
+    each(("5", "1n242a1a23"), ("8", "132m"), ("wild-344", "1m20"), ("wild-620", "20112g10"))
+  (morning, pond) = last_dawn(id, code)
+  expect_a_natural_drift(morning, pond)
+}
+
+// The same search found this splinter, whose step in tick 44 would take it right over a bar's
+// corner.
+test "a splinter of ice doesn't hop onto a bar" {
+  (dawn, pond) = last_dawn("7", "16172n")
+  var morning = dawn
+  while morning.tick < 45 { morning.advance(pond) }
+  splinter = morning.sheets.first_where(sheet => sheet.outline.area() == 15_230_901)
+  expect splinter?.is_aground == true
 }

@@ -55,6 +55,45 @@ pub fn Outline.has_a_corner_of(self, other: Outline) -> Bool {
   other.corners.any(corner => @contains(corner))
 }
 
+// Two outlines can overlap though neither has a corner of the other, as a splinter of ice does when
+// it lies across the tip of a bar.
+pub fn Outline.crosses(self, other: Outline) -> Bool {
+  for index, from in @corners {
+    to = @corner_after(index)
+    edge = Line { through: from, along: to.minus(from) }
+    var start = other.corners.last() else return false
+    var start_side = edge.side_of(start)
+    for end in other.corners {
+      end_side = edge.side_of(end)
+      if are_opposite(start_side, end_side) {
+        other_edge = Line { through: start, along: end.minus(start) }
+        if are_opposite(other_edge.side_of(from), other_edge.side_of(to)) { return true }
+      }
+
+      (start, start_side) = (end, end_side)
+    }
+  }
+
+  false
+}
+
+fn are_opposite(side: Int, other: Int) -> Bool { side < 0 < other or other < 0 < side }
+
+// A quick way to tell that two outlines don't overlap.
+pub fn Outline.is_far_from(self, other: Outline) -> Bool {
+  @is_west_of(other) or other.is_west_of(self) or @is_north_of(other) or other.is_north_of(self)
+}
+
+fn Outline.is_west_of(self, other: Outline) -> Bool {
+  east = @corners.max_by(it => it.x) else return true
+  other.corners.all(it => east.x < it.x)
+}
+
+fn Outline.is_north_of(self, other: Outline) -> Bool {
+  south = @corners.max_by(it => it.y) else return true
+  other.corners.all(it => south.y < it.y)
+}
+
 // What's left of a convex outline once all that lies to the left of the line is cut away.
 pub fn Outline.right_of(self, line: Line) -> Outline {
   var corners = List<Point>()

@@ -7,5 +7,11 @@ pub data Pond { shore: Outline, bars: List<Outline> = [] }
 pub fn Pond.grounds(self, sheet: Outline) -> Bool {
   not sheet.corners.all(corner => @shore.contains(corner))
     or sheet.has_a_corner_of(@shore)
-    or @bars.any(bar => sheet.has_a_corner_of(bar) or bar.has_a_corner_of(sheet))
+    or sheet.crosses(@shore)
+    or @bars.any(bar => overlaps(sheet, bar))
+}
+
+fn overlaps(sheet: Outline, bar: Outline) -> Bool {
+  not sheet.is_far_from(bar)
+    and (sheet.has_a_corner_of(bar) or bar.has_a_corner_of(sheet) or sheet.crosses(bar))
 }

@@ -22,3 +22,33 @@ test "a sheet grounds on a spit of shore that reaches between its corners" {
   expect Pond { shore }.grounds(box(-20, -6, 20, 10))
   expect not Pond { shore }.grounds(box(-20, -4, 20, 10))
 }
+
+test "a sheet grounds on a bar that it lies across, though neither has a corner of the other" {
+  expect pond_with_a_bar().grounds(box(0, 14, 30, 16))
+}
+
+test "a sheet grounds on a spit of shore that it lies across" {
+  shore = Outline {
+    corners: [place(-50, -30), place(0, -5), place(50, -30), place(50, 30), place(-50, 30)],
+  }
+
+  expect Pond { shore }.grounds(box(-20, -8, 20, -6))
+}
+
+type Position = Int where -3 <= it <= 12
+type Length = Int where 1 <= it <= 12
+
+// The sheet's edges are at odd meters and the land's at even ones, so none lies along another.
+test "a box of ice grounds just when it overlaps a box of land" (
+  x: Position,
+  y: Position,
+  width: Length,
+  height: Length,
+) {
+  (west, north) = (2 * x + 1, 2 * y + 1)
+  (east, south) = (west + 2 * width, north + 2 * height)
+  is_on_the_bar = west < 20 and 10 < east and north < 20 and 10 < south
+  is_on_the_shore = east > 50 or south > 30
+  expect pond_with_a_bar().grounds(box(west, north, east, south))
+    == (is_on_the_bar or is_on_the_shore)
+}
