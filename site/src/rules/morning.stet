@@ -1,6 +1,10 @@
 // One morning's drift. In each tick, sheets catch loose stones, split at stones that overload them,
 // ground on land, and then push the stones that they hold.
-import ./outline { Outline, is_shifted, is_within_10_cm, keeps_up }
+import ./laws {
+  cracked, has_drifted, has_followed, has_hold_of, is_an_overload, is_in_reach, is_worst, pieces_of,
+  splits_since, whole_of,
+}
+import ./outline { Outline, encloses, is_shifted, is_within_10_cm, keeps_up }
 import ./point { Line, Point }
 import ./pond { Pond }
 import ./sheet { Sheet }
@@ -16,13 +20,16 @@ pub type Tick = Int where 0 <= it <= ticks_a_morning
 
 // The sun takes half of the ice's strength between dawn and noon.
 pub fn strength_at(tick: Tick, at_dawn: Strength) -> Int {
+  // It has lost a hundredth for each tick, and what's left is rounded up.
+  claim 0 <= 100 * result - at_dawn * (100 - tick) < 100
+
   at_dawn - at_dawn * tick / (2 * ticks_a_morning)
 }
 
 pub fn load_on(stone: Stone, wind: Wind) -> Int { stone.weight * wind.force }
 
-// Stones are named by their positions in the morning's list.
-pub data Split { tick: Tick, stone: Int, at: Point, load: Int, strength: Int }
+// Stones and sheets are named by their positions in the morning's lists.
+pub data Split { tick: Tick, sheet: Int, stone: Int, at: Point, load: Int, strength: Int }
 pub data Grounding { tick: Tick, stones: List<Int> }
 
 pub type Morning {
@@ -46,7 +53,22 @@ pub type Morning {
   }
 
 pub fn Morning.new(stones: [Stone], ice: Ice, wind: Wind) -> Morning {
-  claim result.stones == stones and result.wind == wind
+  claim result.stones == stones and result.wind == wind and result.strength_at_dawn == ice.strength
+  claim result.tick == 0 and result.splits.is_empty() and result.groundings.is_empty()
+
+  // The sheets are the night's own, afloat and heading downwind.
+  claim result.sheets.size == ice.sheets.size
+  claim every i, sheet in result.sheets {
+    sheet.outline == ice.sheets[i] and sheet.veer == 0 and not sheet.is_aground
+  }
+
+  // A stone is frozen in just when it lies inside a sheet.
+  claim every i, stone in stones {
+    match result.holders[i] {
+      some(sheet) => encloses(ice.sheets[sheet], stone.at)
+      none => every outline in ice.sheets { not encloses(outline, stone.at) }
+    }
+  }
 
   var morning = Morning {
     wind,
@@ -85,7 +107,8 @@ pub fn Morning.first_overload(self, stone: Int) -> Tick? {
 
 pub fn Morning.advance(edit self, pond: Pond) {
   proved require not @is_over()
-  claim @tick == old @tick + 1 and @wind == old @wind and @stones.size == old @stones.size
+  claim @tick == old @tick + 1 and @stones.size == old @stones.size
+  claim @wind == old @wind and @strength_at_dawn == old @strength_at_dawn
 
   // A stone takes one step with the sheet that pushes it, and otherwise stays where it is.
   claim every i, before in old @stones { has_followed(self, i, before) }
@@ -95,12 +118,14 @@ pub fn Morning.advance(edit self, pond: Pond) {
     @stones[i].at == before.at or before.weight * @wind.force <= old @strength()
   }
 
-  // A stone ends up held only if ice could reach it, and then it's let go only in a split.
-  claim every i in 0..@stones.size {
-    if @holders[i] is none {
-      not is_in_reach(old self, i) or @splits.size > old @splits.size
-    } else {
-      is_in_reach(old self, i)
+  // A stone stays with the sheet that held it or caught it, or with a piece of that sheet. It's let
+  // go only if that sheet splits.
+  claim every i, holder in @holders {
+    splits = splits_since(old self, self)
+    match holder {
+      some(piece) => has_hold_of(old self, whole_of(piece, old @sheets.size, splits), i)
+      none => not is_in_reach(old self, i)
+        or any split in splits { has_hold_of(old self, split.sheet, i) }
     }
   }
 
@@ -114,34 +139,78 @@ pub fn Morning.advance(edit self, pond: Pond) {
     }
   }
 
+  // The ice changes only by cracking at this tick's splits, and then by taking its step or
+  // grounding.
+  claim @splits.starts_with(old @splits)
+  claim cracked(old @sheets, splits_since(old self, self), @wind) is some(pieces)
+    and pieces.size == @sheets.size
+    and every i, piece in pieces { has_drifted(@sheets[i], piece, @wind) }
+
+  // A sheet splits only at an overloaded stone of its own, which it lets go.
+  claim every split in splits_since(old self, self) {
+    whole = whole_of(split.sheet, old @sheets.size, splits_since(old self, self))
+    is_an_overload(old self, split)
+      and has_hold_of(old self, whole, split.stone)
+      and @holders[split.stone] is none
+  }
+
+  // The greater loads come first, and only ice that was already aground keeps an overloaded stone.
+  claim every later in old @splits.size..@splits.size {
+    every earlier in old @splits.size..later { @splits[later].load <= @splits[earlier].load }
+  }
+
+  claim every i, holder in @holders {
+    if holder is some(sheet) and @stones[i].weight * @wind.force > old @strength() {
+      (old @sheets).get(sheet)?.is_aground == true
+    }
+  }
+
   @catch_loose_stones()
+  spec caught = @holders
+  spec var made = List<Split>()
   while @most_overloaded() is some(stone) {
     invariant every i, sheet in @sheets {
       if sheet.is_aground { i < old @sheets.size and (old @sheets)[i].is_aground }
     }
 
+    invariant @splits == old @splits + made
+    invariant @sheets.size == old @sheets.size + made.size
+    invariant cracked(old @sheets, made, @wind) == some(@sheets)
+    invariant every split in made {
+      is_an_overload(old self, split) and @holders[split.stone] is none
+    }
+
+    invariant every split in made {
+      split.sheet < @sheets.size
+        and caught[split.stone] == whole_of(split.sheet, old @sheets.size, made)
+    }
+
+    invariant every later in 0..made.size {
+      every earlier in 0..later { made[later].load <= made[earlier].load }
+    }
+
+    invariant every split in made {
+      every i in 0..@stones.size {
+        @pusher_of(i) is none or @stones[i].weight * @wind.force <= split.load
+      }
+    }
+
+    invariant every i, holder in @holders {
+      if holder is some(now) { caught[i] == whole_of(now, old @sheets.size, made) }
+    }
+
+    invariant every i, holder in @holders {
+      holder == caught[i] or any split in made { caught[i] == split.sheet }
+    }
+
     decreases @holders.count(holder => holder is not none)
 
     @split_at(stone)
+    spec made = made + [@splits[@splits.size - 1]]
   }
 
   @ground_sheets(pond)
   @push()
-}
-
-// The stone is already held, or lies inside a sheet that's afloat.
-spec fn is_in_reach(morning: Morning, stone: Int) -> Bool {
-  at = morning.stones[stone].at
-  morning.holders[stone] is not none
-    or any sheet in morning.sheets { not sheet.is_aground and sheet.outline.contains(at) }
-}
-
-spec fn has_followed(morning: Morning, stone: Int, before: Stone) -> Bool {
-  now = morning.stones[stone]
-  holder = morning.holders[stone] else return now == before
-  sheet = morning.sheets[holder]
-  if sheet.is_aground { return now == before }
-  now.at == before.at.plus(morning.wind.step(sheet.veer)) and now.trail == before.trail + [now.at]
 }
 
 pub fn Morning.finish(edit self, pond: Pond) {
@@ -158,14 +227,14 @@ fn Morning.catch_loose_stones(edit self) {
   claim every i, holder in old @holders { holder is none or @holders[i] == holder }
   claim every i, holder in old @holders {
     if holder is none and @holders[i] is some(sheet) {
-      @sheets[sheet].outline.contains(@stones[i].at)
+      not @sheets[sheet].is_aground and encloses(@sheets[sheet].outline, @stones[i].at)
     }
   }
 
   // No stone is left loose inside a sheet that's afloat.
   claim every i, stone in @stones {
     if @holders[i] is none {
-      every sheet in @sheets { sheet.is_aground or not sheet.outline.contains(stone.at) }
+      every sheet in @sheets { sheet.is_aground or not encloses(sheet.outline, stone.at) }
     }
   }
 
@@ -184,6 +253,7 @@ fn Morning.excess_at(self, stone: Int) -> Int {
 fn Morning.most_overloaded(self) -> Int? {
   claim match result {
     some(stone) => is_worst(self, stone)
+      and every other in 0..@stones.size { @excess_at(other) <= @excess_at(stone) }
     none => every stone in 0..@stones.size { @excess_at(stone) <= 0 }
   }
 
@@ -191,7 +261,9 @@ fn Morning.most_overloaded(self) -> Int? {
   for stone in 0..@stones.size {
     invariant every earlier in 0..stone { @excess_at(earlier) <= worst_excess }
     invariant match worst {
-      some(found) => 0 <= found < stone and @excess_at(found) == worst_excess > 0
+      some(found) => 0 <= found < stone
+        and @excess_at(found) == worst_excess > 0
+        and every earlier in 0..found { @excess_at(earlier) < worst_excess }
       none => worst_excess == 0
     }
 
@@ -205,41 +277,46 @@ fn Morning.most_overloaded(self) -> Int? {
   worst
 }
 
-// The stone's load is over the strength of a moving sheet, and no stone of that sheet is further
-// over.
-spec fn is_worst(morning: Morning, stone: Int) -> Bool {
-  if not (0 <= stone < morning.stones.size) { return false }
-  sheet = morning.holders[stone] else return false
-  excess = morning.stones[stone].weight * morning.wind.force - morning.strength()
-  not morning.sheets[sheet].is_aground and excess > 0 and every i, other in morning.stones {
-    if morning.holders[i] == sheet {
-      other.weight * morning.wind.force - morning.strength() <= excess
-    }
-  }
-}
-
 // The crack runs through the stone, the way that the sheet was going. The left piece takes the
 // sheet's place in the list, and the right piece goes at the end.
 fn Morning.split_at(edit self, stone: Int) {
   proved require is_worst(self, stone)
   claim identical(self, Morning { ..old self, sheets: @sheets, holders: @holders, splits: @splits })
 
-  // The sheet lets go of that stone, and takes hold of none.
-  claim every i, holder in old @holders {
-    if holder is none or i == stone { @holders[i] is none }
+  // The split is logged as it happened.
+  claim @splits.size == old @splits.size + 1 and @splits.starts_with(old @splits)
+  claim @splits.last() is some(split)
+    and split.stone == stone
+    and old @holders[stone] == split.sheet
+    and is_an_overload(old self, split)
+
+  // One sheet becomes two along a crack through that stone, and every other sheet keeps its shape.
+  claim @sheets.size == old @sheets.size + 1
+  claim if old @holders[stone] is some(left) {
+    pieces_of((old @sheets)[left], @stones[stone].at, @wind)
+      == some((@sheets[left], @sheets[@sheets.size - 1]))
   }
 
-  claim @splits.size == old @splits.size + 1
-
-  // One sheet becomes two, and every other sheet keeps its shape and its stones.
-  claim @sheets.size == old @sheets.size + 1
   claim every i, other in old @sheets { old @holders[stone] == i or @sheets[i] == other }
+
+  // The sheet lets go of that stone. Each of its others goes with the piece on its own side of the
+  // crack, if there's ice within 10 cm of it there. The other sheets keep their stones.
+  claim @holders[stone] is none
   claim every i, holder in old @holders { holder == old @holders[stone] or @holders[i] == holder }
+  claim every i, holder in old @holders {
+    if i != stone and holder == old @holders[stone] and holder is some(left) {
+      ahead = @wind.step((old @sheets)[left].veer)
+      (at, crack) = (@stones[i].at, @stones[stone].at)
+      is_on_the_left = ahead.x * (at.y - crack.y) < ahead.y * (at.x - crack.x)
+      piece = if is_on_the_left { left } else { old @sheets.size }
+      @holders[i] == if is_within_10_cm(@sheets[piece].outline, at) { some(piece) } else { none }
+    }
+  }
 
   sheet = @pusher_of(stone) else panic("only a moving sheet can be overloaded")
   at = @stones[stone].at
   load = load_on(@stones[stone], @wind)
-  @splits.push(Split { tick: @tick, stone, at, load, strength: @strength() })
+  @splits.push(Split { tick: @tick, sheet, stone, at, load, strength: @strength() })
 
   crack = Line { through: at, along: @step_of(sheet) }
   (left, right) = @sheets[sheet].split_along(crack)
@@ -263,6 +340,11 @@ fn Morning.ground_sheets(edit self, pond: Pond) {
   claim every i, sheet in old @sheets {
     @sheets[i].is_aground
       == (sheet.is_aground or pond.grounds(sheet.outline.shifted(@wind.step(sheet.veer))))
+  }
+
+  // It keeps its shape, its place and its veer.
+  claim every i, sheet in old @sheets {
+    @sheets[i].outline == sheet.outline and @sheets[i].veer == sheet.veer
   }
 
   for sheet in 0..@sheets.size {
@@ -300,6 +382,8 @@ fn Morning.push(edit self) {
     moved = Sheet { ..sheet, outline: sheet.outline.shifted(@wind.step(sheet.veer)) }
     @sheets[i] == if sheet.is_aground { sheet } else { moved }
   }
+
+  claim every i, sheet in old @sheets { has_drifted(@sheets[i], sheet, @wind) }
 
   for stone, holder in @holders {
     sheet = @sheets[holder else continue]

@@ -55,7 +55,7 @@ test "the sun weakens a sheet until it splits, and the pieces veer apart" {
   stones = [pebble(0, -5), Stone("Karen", 10, place(0, 0)), pebble(0, 5)]
   morning = blown_east(4, stones, one_sheet(50))
   at = Point { x: 22 * 320 }
-  expect morning.splits == [Split { tick: 22, stone: 1, at, load: 40, strength: 39 }]
+  expect morning.splits == [Split { tick: 22, sheet: 0, stone: 1, at, load: 40, strength: 39 }]
   expect places(morning) == [
     Point { x: at.x + 28 * 295, y: -5000 - 28 * 122 },
     at,

@@ -46,6 +46,11 @@ pub fn Wind.drift(self) -> Int { @force * drift_per_force }
 
 // How far ice moves in one tick, if it has veered off the wind by so many points of the compass.
 pub fn Wind.step(self, veer: Int = 0) -> Point {
+  // It's 8 cm for each unit of force, to within a millimeter east and south.
+  spec way = Heading.all[(Int(@heading) + veer).floor_mod(16)]
+  claim (1000 * result.x - 80 * @force * way.east).abs() < 1000
+  claim (1000 * result.y - 80 * @force * way.south).abs() < 1000
+
   @heading.turned(veer).step(@drift() / ticks_a_morning)
 }
 

@@ -1,0 +1,91 @@
+// The terms in which a morning's claims are put. None of this runs.
+import ./morning { Morning, Split }
+import ./outline { encloses, is_shifted }
+import ./point { Line, Point }
+import ./sheet { Sheet }
+import ./stone { Stone }
+import ./wind { Wind }
+
+// The stone has taken one step with the floating sheet that holds it, or else is just as it was.
+pub spec fn has_followed(morning: Morning, stone: Int, before: Stone) -> Bool {
+  now = morning.stones[stone]
+  holder = morning.holders[stone] else return now == before
+  sheet = morning.sheets[holder]
+  if sheet.is_aground { return now == before }
+  now.at == before.at.plus(morning.wind.step(sheet.veer))
+    and now.trail == before.trail + [now.at]
+    and now.name == before.name
+    and now.weight == before.weight
+}
+
+// The sheet has taken one step if it's afloat, and none if it's aground. It hasn't floated off.
+pub spec fn has_drifted(now: Sheet, before: Sheet, wind: Wind) -> Bool {
+  if now.veer != before.veer { return false }
+  if now.is_aground { return now.outline == before.outline }
+  not before.is_aground and is_shifted(now.outline, before.outline, wind.step(before.veer))
+}
+
+// The stone is already held, or lies inside a sheet that's afloat.
+pub spec fn is_in_reach(morning: Morning, stone: Int) -> Bool {
+  at = morning.stones[stone].at
+  morning.holders[stone] is not none
+    or any sheet in morning.sheets { not sheet.is_aground and encloses(sheet.outline, at) }
+}
+
+// The sheet already holds the stone, or else it's afloat and the stone lies loose inside it.
+pub spec fn has_hold_of(morning: Morning, sheet: Int, stone: Int) -> Bool {
+  require 0 <= stone < morning.stones.size
+
+  if morning.holders[stone] is some(holder) { return holder == sheet }
+  ice = morning.sheets.get(sheet) else return false
+  not ice.is_aground and encloses(ice.outline, morning.stones[stone].at)
+}
+
+// The stone's load is over the strength of a moving sheet. No stone of that sheet is further over,
+// and none that comes before it is as far over.
+pub spec fn is_worst(morning: Morning, stone: Int) -> Bool {
+  if not (0 <= stone < morning.stones.size) { return false }
+  sheet = morning.holders[stone] else return false
+  excess = morning.stones[stone].weight * morning.wind.force - morning.strength()
+  not morning.sheets[sheet].is_aground and excess > 0 and every i, other in morning.stones {
+    if morning.holders[i] == sheet {
+      other_excess = other.weight * morning.wind.force - morning.strength()
+      other_excess < excess or (other_excess == excess and i >= stone)
+    }
+  }
+}
+
+// The split is now, where its stone lies, and that stone's load is over the ice's strength.
+pub spec fn is_an_overload(morning: Morning, split: Split) -> Bool {
+  stone = morning.stones.get(split.stone) else return false
+  split.tick == morning.tick
+    and split.at == stone.at
+    and split.strength == morning.strength()
+    and split.load == stone.weight * morning.wind.force > split.strength
+}
+
+pub spec fn splits_since(before: Morning, now: Morning) -> [Split] {
+  now.splits[min(before.splits.size, now.splits.size)..]
+}
+
+// What's on the left and the right of a crack through `at`, which runs the way that the sheet was
+// going. This is ordinary code, and optional, since that's how a recursive spec can call code that
+// builds lists.
+pub fn pieces_of(whole: Sheet, at: Point, wind: Wind) -> (Sheet, Sheet)? {
+  whole.split_along(Line { through: at, along: wind.step(whole.veer) })
+}
+
+// The sheets after each of these splits in turn.
+pub spec fn cracked(sheets: [Sheet], splits: [Split], wind: Wind) -> [Sheet]? {
+  last = splits.last() else return sheets
+  before = try cracked(sheets, splits[..splits.size - 1], wind)
+  (left, right) = try pieces_of(try before.get(last.sheet), last.at, wind)
+  before.with_item_at(last.sheet, left) + [right]
+}
+
+// Of the `count` sheets that there were before these splits, the one that a piece was part of.
+pub spec fn whole_of(piece: Int, count: Int, splits: [Split]) -> Int {
+  last = splits.last() else return piece
+  parent = if piece == count + splits.size - 1 { last.sheet } else { piece }
+  whole_of(parent, count, splits[..splits.size - 1])
+}
