@@ -1,7 +1,7 @@
 // Shows mornings that have already been worked out, by running their ticks again in real time.
 import ./paint/light { sunrise }
 import ./rules/morning { Morning }
-import ./rules/season { Season }
+import ./rules/season { Season, as_of }
 import ./rules/wind { ticks_a_morning }
 
 // The sun rises, the ice drifts, and then it melts. These are the seconds at which each part ends.
@@ -11,7 +11,15 @@ const melt_ends = 6.2
 
 pub type Playback { pub readonly night: Int, pub readonly morning: Morning, seconds: F64 = 0.0 }
 
+// What's shown is one of the season's own mornings, at one of its ticks.
+spec fn is_showing(playback: Playback, season: Season) -> Bool {
+  as_of(season.playa, season.mornings, playback.night, playback.morning.tick)
+    == some(playback.morning)
+}
+
 pub fn Playback.new(season: Season, night: Int) -> Playback {
+  claim is_showing(result, season) and result.night == night and result.morning.tick == 0
+
   Playback { night, morning: season.dawn(night, season.mornings[night].wind) }
 }
 
@@ -28,8 +36,20 @@ pub fn Playback.is_melting(self) -> Bool { @seconds > drift_ends }
 
 // Returns false once the season's latest morning has been shown to its end.
 pub fn Playback.play(edit self, seconds: F64, season: Season) -> Bool {
+  claim if is_showing(old self, season) { is_showing(self, season) }
+
+  // So a morning that's shown to its last tick ends just as the season has it.
+  claim if is_showing(old self, season) and @morning.is_over() {
+    season.mornings.get(@night) == @morning
+  }
+
   @seconds += seconds
-  while @lead() < 0.0 and not @morning.is_over() { @morning.advance(season.playa.pond) }
+  while @lead() < 0.0 and not @morning.is_over() {
+    invariant if is_showing(old self, season) { is_showing(self, season) }
+
+    @morning.advance(season.playa.pond)
+  }
+
   if @seconds < melt_ends { return true }
   if @night + 1 == season.mornings.size { return false }
   self = Playback(season, @night + 1)

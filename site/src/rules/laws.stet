@@ -1,7 +1,11 @@
-// The terms in which a morning's claims are put. None of this runs.
-import ./morning { Morning, Split }
+// The terms in which the claims about mornings and seasons are put. None of this runs.
+//
+// A recursive spec can call code that builds lists only through an ordinary function whose result
+// is optional, so a few of these are written that way.
+import ./morning { Ice, Morning, Split }
 import ./outline { encloses, is_shifted }
 import ./point { Line, Point }
+import ./pond { Pond }
 import ./sheet { Sheet }
 import ./stone { Stone }
 import ./wind { Wind }
@@ -23,6 +27,10 @@ pub spec fn has_drifted(now: Sheet, before: Sheet, wind: Wind) -> Bool {
   if now.veer != before.veer { return false }
   if now.is_aground { return now.outline == before.outline }
   not before.is_aground and is_shifted(now.outline, before.outline, wind.step(before.veer))
+}
+
+pub spec fn is_still(morning: Morning) -> Bool {
+  every sheet in morning.sheets { sheet.is_aground }
 }
 
 // The stone is already held, or lies inside a sheet that's afloat.
@@ -68,9 +76,7 @@ pub spec fn splits_since(before: Morning, now: Morning) -> [Split] {
   now.splits[min(before.splits.size, now.splits.size)..]
 }
 
-// What's on the left and the right of a crack through `at`, which runs the way that the sheet was
-// going. This is ordinary code, and optional, since that's how a recursive spec can call code that
-// builds lists.
+// What's left and right of a crack through `at`, which runs the way that the sheet was going.
 pub fn pieces_of(whole: Sheet, at: Point, wind: Wind) -> (Sheet, Sheet)? {
   whole.split_along(Line { through: at, along: wind.step(whole.veer) })
 }
@@ -88,4 +94,31 @@ pub spec fn whole_of(piece: Int, count: Int, splits: [Split]) -> Int {
   last = splits.last() else return piece
   parent = if piece == count + splits.size - 1 { last.sheet } else { piece }
   whole_of(parent, count, splits[..splits.size - 1])
+}
+
+pub fn at_dawn(stones: [Stone], ice: Ice, wind: Wind) -> Morning? { Morning(stones, ice, wind) }
+
+pub fn a_tick_later(morning: Morning, pond: Pond) -> Morning? {
+  if morning.is_over() { return none }
+  var next = copy morning
+  next.advance(pond)
+  next
+}
+
+// The morning after this many calls of `advance`, with nothing done between them.
+pub spec fn ticks_later(morning: Morning, pond: Pond, count: Int) -> Morning? {
+  claim if result is some(later) {
+    later.tick == morning.tick + max(count, 0) and later.stones.size == morning.stones.size
+  }
+
+  if count <= 0 { return morning }
+  a_tick_later(try ticks_later(morning, pond, count - 1), pond)
+}
+
+// A morning that gets to some tick has been through each one before it.
+pub proof fn passes_each_tick(morning: Morning, pond: Pond, count: Int, last: Int) {
+  require 0 <= count <= last and ticks_later(morning, pond, last) is not none
+  claim ticks_later(morning, pond, count) is not none
+
+  if count < last { passes_each_tick(morning, pond, count, last - 1) }
 }

@@ -1,8 +1,8 @@
 // One morning's drift. In each tick, sheets catch loose stones, split at stones that overload them,
 // ground on land, and then push the stones that they hold.
 import ./laws {
-  cracked, has_drifted, has_followed, has_hold_of, is_an_overload, is_in_reach, is_worst, pieces_of,
-  splits_since, whole_of,
+  cracked, has_drifted, has_followed, has_hold_of, is_an_overload, is_in_reach, is_still, is_worst,
+  pieces_of, splits_since, ticks_later, whole_of,
 }
 import ./outline { Outline, encloses, is_shifted, is_within_10_cm, keeps_up }
 import ./point { Line, Point }
@@ -113,6 +113,9 @@ pub fn Morning.advance(edit self, pond: Pond) {
   // A stone takes one step with the sheet that pushes it, and otherwise stays where it is.
   claim every i, before in old @stones { has_followed(self, i, before) }
 
+  // With no ice afloat, nothing moves.
+  claim if is_still(old self) { is_still(self) and @stones == old @stones }
+
   // Ice never drags a stone that's too much for it.
   claim every i, before in old @stones {
     @stones[i].at == before.at or before.weight * @wind.force <= old @strength()
@@ -173,6 +176,7 @@ pub fn Morning.advance(edit self, pond: Pond) {
       if sheet.is_aground { i < old @sheets.size and (old @sheets)[i].is_aground }
     }
 
+    invariant if is_still(old self) { @sheets == old @sheets }
     invariant @splits == old @splits + made
     invariant @sheets.size == old @sheets.size + made.size
     invariant cracked(old @sheets, made, @wind) == some(@sheets)
@@ -218,7 +222,28 @@ pub fn Morning.finish(edit self, pond: Pond) {
   claim @is_over() and @wind == old @wind and @stones.size == old @stones.size
   claim every i, before in old @stones { @stones[i].trail.starts_with(before.trail) }
 
-  while not @is_over() { @advance(pond) }
+  // The rest of the morning is its ticks and nothing else, so all that `advance` claims holds of
+  // it.
+  claim ticks_later(old self, pond, ticks_a_morning - old @tick) == some(self)
+
+  // With no ice afloat, nothing moves.
+  claim if is_still(old self) { @stones == old @stones }
+
+  // A stone that has moved is still on the ice at noon, unless some ice has split.
+  claim every i, before in old @stones {
+    @stones[i] == before or @holders[i] is not none or @splits.size > old @splits.size
+  }
+
+  while not @is_over() {
+    invariant @tick >= old @tick and ticks_later(old self, pond, @tick - old @tick) == some(self)
+    invariant if is_still(old self) { is_still(self) and @stones == old @stones }
+    invariant @splits.size >= old @splits.size
+    invariant every i, before in old @stones {
+      @stones[i] == before or @holders[i] is not none or @splits.size > old @splits.size
+    }
+
+    @advance(pond)
+  }
 }
 
 // Thin sheets can ride over one another, and a stone stays with the one that had it first.

@@ -1,7 +1,9 @@
+import ./laws { at_dawn, passes_each_tick, ticks_later }
 import ./morning { Ice, Morning }
+import ./outline { is_within_10_cm }
 import ./pond { Pond }
 import ./stone { Stone }
-import ./wind { Wind }
+import ./wind { Wind, ticks_a_morning }
 
 pub const nights = 5
 
@@ -11,10 +13,33 @@ pub data Playa { pond: Pond, stones: List<Stone>, ice: List<Ice> } where ice.siz
 // The mornings that have passed on a playa.
 pub type Season { pub readonly playa: Playa, pub readonly mornings: List<Morning> }
   claim @mornings.size <= nights
+  claim every morning in @mornings {
+    morning.is_over() and morning.stones.size == @playa.stones.size
+  }
+  // Each morning is exactly what its ticks make of its night, so nothing else can move a stone.
+  claim every night, morning in @mornings {
+    as_of(@playa, @mornings, night, ticks_a_morning) == some(morning)
+  }
+
+// A morning after so many ticks. It begins with that night's ice and wind, and with the stones as
+// the morning before left them.
+pub spec fn as_of(playa: Playa, mornings: [Morning], night: Int, tick: Int) -> Morning? {
+  wind = (try mornings.get(night)).wind
+  ice = try playa.ice.get(night)
+  stones = if night == 0 { playa.stones } else { mornings[night - 1].stones }
+  ticks_later(try at_dawn(stones, ice, wind), playa.pond, tick)
+}
 
 pub fn Season.new(playa: Playa, winds: [Wind] = []) -> Season {
+  claim result.playa == playa and result.winds() == winds[..min(winds.size, nights)]
+
   var season = Season { playa, mornings: [] }
-  for wind in winds { season.blow(wind) }
+  for count, wind in winds {
+    invariant season.playa == playa and season.winds() == winds[..min(count, nights)]
+
+    season.blow(wind)
+  }
+
   season
 }
 
@@ -26,16 +51,24 @@ pub fn Season.stones_after(self, count: Int) -> [Stone] {
   if count == 0 { @playa.stones } else { @mornings[count - 1].stones }
 }
 
-pub fn Season.stones(self) -> [Stone] { @stones_after(@mornings.size) }
+pub fn Season.stones(self) -> [Stone] {
+  claim result == (@mornings.last()?.stones else @playa.stones)
+
+  @stones_after(@mornings.size)
+}
 
 // A morning as it begins. Nights count from 0.
 pub fn Season.dawn(self, night: Int, wind: Wind) -> Morning {
+  spec stones = if night == 0 { @playa.stones } else { @mornings[night - 1].stones }
+  claim at_dawn(stones, @playa.ice[night], wind) == some(result)
+
   Morning(@stones_after(night), @playa.ice[night], wind)
 }
 
 // Plays out the next morning, unless all five have passed.
 pub fn Season.blow(edit self, wind: Wind) {
   claim @winds() == if old @is_over() { old @winds() } else { old @winds() + [wind] }
+  claim @playa == old @playa and @mornings.starts_with(old @mornings)
 
   // Each stone carries on from where it lay, so its trail is unbroken from one night to the next.
   claim every i, before in old @stones() { @stones()[i].trail.starts_with(before.trail) }
@@ -47,4 +80,30 @@ pub fn Season.blow(edit self, wind: Wind) {
 }
 
 // Undoes the latest morning, and returns its wind.
-pub fn Season.take_back(edit self) -> Wind? { @mornings.pop()?.wind }
+pub fn Season.take_back(edit self) -> Wind? {
+  claim result == (old @mornings).last()?.wind
+  claim @playa == old @playa and @mornings == (old @mornings)[..max(old @mornings.size - 1, 0)]
+
+  @mornings.pop()?.wind
+}
+
+// The brief's first rule, for any tick of any night. If a stone changes at all, then it has taken
+// one step with floating ice that's right at it.
+pub proof fn only_ice_moves_a_stone(season: Season, night: Int, tick: Int, stone: Int) {
+  require 0 <= night < season.mornings.size and 0 <= tick < ticks_a_morning
+  require 0 <= stone < season.playa.stones.size
+  claim as_of(season.playa, season.mornings, night, tick) is some(before)
+    and as_of(season.playa, season.mornings, night, tick + 1) is some(after)
+    and before.stones.get(stone) is some(was)
+    and after.stones.get(stone) is some(now)
+    and (now == was or any sheet in after.sheets {
+      not sheet.is_aground
+        and is_within_10_cm(sheet.outline, now.at)
+        and now.at == was.at.plus(after.wind.step(sheet.veer))
+    })
+
+  stones = if night == 0 { season.playa.stones } else { season.mornings[night - 1].stones }
+  if at_dawn(stones, season.playa.ice[night], season.mornings[night].wind) is some(dawn) {
+    passes_each_tick(dawn, season.playa.pond, tick + 1, ticks_a_morning)
+  }
+}
