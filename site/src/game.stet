@@ -4,8 +4,7 @@ import widgets/toasts
 import ./playback { Playback }
 import ./progress
 import ./rules/levels { Level, find_level }
-import ./rules/likeness { overall }
-import ./rules/puzzle { Hint, Mark, Puzzle }
+import ./rules/puzzle { Hint, Mark, Puzzle, score_of }
 import ./rules/season { Season }
 import ./rules/wind { Wind, strongest }
 
@@ -40,11 +39,7 @@ pub live sketched_stones = @puzzle.sketched.map(i => copy @puzzle.answer.stones(
 
 pub live marks: List<Mark> = if @season.is_over() { @puzzle.marks(@season.stones()) } else { [] }
 
-pub live score = if @season.is_over() {
-  some(overall(@marks.map(it => it.likeness)).percent())
-} else {
-  none
-}
+pub live score = if @season.is_over() { some(score_of(@marks)) } else { none }
 
 // The wind that's blowing, or else the one that's being aimed.
 pub live wind = @playback?.morning.wind else @aim

@@ -5,7 +5,10 @@ import ./point { Point, meter }
 pub const tolerance = 3 * meter / 2
 
 pub fn is_near(point: Point, trail: [Point]) -> Bool {
-  claim result == any other in trail { point.is_within(tolerance, other) }
+  claim result == any other in trail {
+    (east, south) = (point.x - other.x, point.y - other.y)
+    east * east + south * south <= 1500 * 1500
+  }
 
   trail.any(other => point.is_within(tolerance, other))
 }
@@ -23,7 +26,9 @@ pub fn Likeness.is_perfect(self) -> Bool { @matched == @total }
 
 // This rounds down, so that a near miss is never shown as 100.
 pub fn Likeness.percent(self) -> Percent {
-  claim (result == 100) == @is_perfect()
+  claim (result == 100) == (@matched == @total)
+  claim result * @total <= 100 * @matched
+    and (@total == 0 or 100 * @matched < (result + 1) * @total)
 
   if @is_perfect() { 100 } else { 100 * @matched / @total }
 }
@@ -38,7 +43,7 @@ pub table stars(percent: Percent) -> Int {
 }
 
 // Every step of the trail ends near the other one.
-spec fn follows(trail: [Point], other: [Point]) -> Bool {
+pub spec fn follows(trail: [Point], other: [Point]) -> Bool {
   every i in 1..trail.size { is_near(trail[i], other) }
 }
 
@@ -72,6 +77,8 @@ pub fn strays(trail: [Point], sketched: [Point]) -> List<Point> {
 
 pub fn overall(parts: [Likeness]) -> Likeness {
   claim result.is_perfect() == every part in parts { part.is_perfect() }
+  claim result.matched == parts.sum(part => part.matched)
+    and result.total == parts.sum(part => part.total)
 
   var sum = Likeness {}
   for part in parts { sum = sum.plus(part) }

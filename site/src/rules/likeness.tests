@@ -30,3 +30,35 @@ test "long trails count for more than short ones" {
 
 expect Likeness { matched: 9999, total: 10_000 }.percent() == 99
 expect [100, 99, 80, 79, 55, 54].map(percent => stars(percent)) == [3, 2, 2, 1, 1, 0]
+
+type Stride = Int where -500 <= it <= 500
+
+// Each leg is five steps the same way, so that the two trails can get well apart.
+fn trail_of(legs: [(Stride, Stride)]) -> List<Point> {
+  var trail: List<Point> = [Point {}]
+  for (x, y) in legs {
+    if x == 0 and y == 0 { continue }
+    for _ in 0..5 { trail.push(trail[trail.size - 1].plus(Point { x, y })) }
+  }
+
+  trail
+}
+
+fn distance(a: Point, b: Point) -> F64 { F64((a.x - b.x).pow(2) + (a.y - b.y).pow(2)).sqrt() }
+
+test "a match is the share of both lines that's within 1.5 m of the other" (
+  legs: List<(Stride, Stride)>,
+  other_legs: List<(Stride, Stride)>,
+) {
+  lines = [trail_of(legs), trail_of(other_legs)]
+  var matched = 0, total = 0
+  for which, line in lines {
+    for i in 1..line.size {
+      length = distance(line[i - 1], line[i]).floor().to_int_clamped()
+      total += length
+      if lines[1 - which].any(point => distance(point, line[i]) <= 1500.0) { matched += length }
+    }
+  }
+
+  expect compare(lines[0], lines[1]) == Likeness { matched, total }
+}

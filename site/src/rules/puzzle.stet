@@ -1,10 +1,10 @@
 import random
 import ./frost { Climate, freeze }
 import ./landscape { new_pond, new_stones }
-import ./likeness { Likeness, compare, strays }
+import ./likeness { Likeness, Percent, compare, follows, overall, strays }
 import ./point { Point }
 import ./ranger { watch_season }
-import ./season { Playa, Season, nights }
+import ./season { Playa, Season, nights, winds_settle_a_season }
 import ./stone { Stone }
 import ./wind { Heading, Wind }
 
@@ -24,6 +24,9 @@ pub data Recipe {
 pub data Puzzle { answer: Season, sketched: List<Int> }
 
 pub fn Puzzle.new(recipe: Recipe) -> Puzzle {
+  // A challenge's sketch is made by the winds in its link.
+  claim if recipe.winds is some(winds) and winds.size == nights { result.answer.winds() == winds }
+
   var rng = random.new(recipe.seed)
   pond = new_pond(edit rng, recipe.bars)
   stones = new_stones(edit rng, recipe.pebbles, recipe.boulders)
@@ -45,11 +48,35 @@ pub data Mark { key name: Text, likeness: Likeness, strays: List<Point> }
 
 // A mark for each stone that's in the sketch.
 pub fn Puzzle.marks(self, stones: [Stone]) -> List<Mark> {
+  claim result.size == @sketched.size
+
+  // Each trail is marked against its own stone's line.
+  claim every at, i in @sketched {
+    (trail, line) = (stones[i].trail, @answer.stones()[i].trail)
+    result[at].name == stones[i].name
+      and result[at].likeness == compare(trail, line)
+      and result[at].likeness.is_perfect() == (follows(trail, line) and follows(line, trail))
+  }
+
   @sketched.map(i => Mark {
     name: stones[i].name,
     likeness: compare(stones[i].trail, @sketched_trail(i)),
     strays: strays(stones[i].trail, @sketched_trail(i)),
   })
+}
+
+pub fn score_of(marks: [Mark]) -> Percent {
+  claim (result == 100) == every mark in marks { mark.likeness.is_perfect() }
+
+  overall(marks.map(mark => mark.likeness)).percent()
+}
+
+// Whoever blows the winds that made a sketch scores 100%.
+pub proof fn can_be_matched(puzzle: Puzzle, season: Season) {
+  require season.playa == puzzle.answer.playa and season.winds() == puzzle.answer.winds()
+  claim if puzzle.marks(season.stones()) returns marks { score_of(marks) == 100 }
+
+  winds_settle_a_season(season, puzzle.answer)
 }
 
 // Nights count from 0.
@@ -58,6 +85,14 @@ pub type Hint = went_astray(night: Int) | blow_toward(Heading)
 // Several winds can leave much the same trails, as when all the ice grounds. So a night has only
 // gone astray if the ranger's later winds can no longer give a perfect match.
 pub fn Puzzle.hint(self, season: Season) -> Hint? {
+  // It never names a night that hasn't been played, or a heading that isn't the ranger's.
+  claim match result {
+    some(:went_astray(night)) => 0 <= night < season.mornings.size
+    some(:blow_toward(heading)) =>
+      @answer.mornings.get(season.mornings.size)?.wind.heading == heading
+    none => season.mornings.size >= @answer.mornings.size
+  }
+
   winds = season.winds()
   var sound = winds.size
   while sound > 0 and not @can_be_finished(winds[..sound]) { sound -= 1 }

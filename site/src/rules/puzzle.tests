@@ -21,3 +21,27 @@ test "a hint gives tonight's heading, until a night has gone astray" {
   expect puzzle.hint(season) == some(:went_astray(1))
   expect puzzle.hint(puzzle.answer) is none
 }
+
+fn score_with(puzzle: Puzzle, winds: [Wind]) -> Percent {
+  score_of(puzzle.marks(Season(puzzle.answer.playa, winds: winds).stones()))
+}
+
+type Night = Int where 0 <= it < nights
+
+test "a player who goes back to the night that a hint names can still match the sketch" (
+  night: Night,
+  mistake: Wind,
+) {
+  set_time_limit(120s)
+  puzzle = Puzzle(busy_recipe(1))
+  answer = puzzle.answer.winds()
+  var winds = copy answer
+  winds[night] = mistake
+  match puzzle.hint(Season(puzzle.answer.playa, winds: winds)) {
+    some(:went_astray(named)) => {
+      expect named == night and score_with(puzzle, winds) < 100
+      expect score_with(puzzle, winds[..named].list() + answer[named..].list()) == 100
+    }
+    else => expect score_with(puzzle, winds) == 100
+  }
+}

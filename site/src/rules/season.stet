@@ -107,3 +107,11 @@ pub proof fn only_ice_moves_a_stone(season: Season, night: Int, tick: Int, stone
     passes_each_tick(dawn, season.playa.pond, tick + 1, ticks_a_morning)
   }
 }
+
+// A saved game or a link needs only the winds, since they settle all the rest.
+pub proof fn winds_settle_a_season(one: Season, other: Season) {
+  require one.playa == other.playa and one.winds() == other.winds()
+  claim one == other
+
+  prove every night in 0..one.mornings.size { one.mornings[night] == other.mornings[night] }
+}
