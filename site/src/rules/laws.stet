@@ -3,7 +3,7 @@
 // A recursive spec can call code that builds lists only through an ordinary function whose result
 // is optional, so a few of these are written that way.
 import ./morning { Ice, Morning, Split }
-import ./outline { encloses, is_shifted }
+import ./outline { encloses, is_shifted, is_within_10_cm }
 import ./point { Line, Point }
 import ./pond { Pond }
 import ./sheet { Sheet }
@@ -16,10 +16,40 @@ pub spec fn has_followed(morning: Morning, stone: Int, before: Stone) -> Bool {
   holder = morning.holders[stone] else return now == before
   sheet = morning.sheets[holder]
   if sheet.is_aground { return now == before }
-  now.at == before.at.plus(morning.wind.step(sheet.veer))
+  step = morning.wind.step(sheet.veer)
+  now.at.x == before.at.x + step.x
+    and now.at.y == before.at.y + step.y
     and now.trail == before.trail + [now.at]
     and now.name == before.name
     and now.weight == before.weight
+}
+
+// Each stone is just as it was, or has taken one step with floating ice that's right at it. This
+// doesn't go by which sheet the morning says is holding it.
+pub spec fn only_ice_has_moved_stones(before: Morning, after: Morning) -> Bool {
+  opaque
+  after.stones.size == before.stones.size and every i, was in before.stones {
+    now = after.stones[i]
+    now == was or any sheet in after.sheets {
+      step = after.wind.step(sheet.veer)
+      not sheet.is_aground
+        and is_within_10_cm(sheet.outline, now.at)
+        and now.at.x == was.at.x + step.x
+        and now.at.y == was.at.y + step.y
+    }
+  }
+}
+
+pub proof fn holders_are_the_ice(before: Morning, after: Morning) {
+  require after.stones.size == before.stones.size
+  require every i, was in before.stones { has_followed(after, i, was) }
+  claim only_ice_has_moved_stones(before, after)
+
+  prove every i, holder in after.holders {
+    if holder is some(sheet) {
+      is_within_10_cm(after.sheets[sheet].outline, after.stones[i].at)
+    }
+  }
 }
 
 // The sheet has taken one step if it's afloat, and none if it's aground. It hasn't floated off.

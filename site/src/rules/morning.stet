@@ -1,8 +1,8 @@
 // One morning's drift. In each tick, sheets catch loose stones, split at stones that overload them,
 // ground on land, and then push the stones that they hold.
 import ./laws {
-  cracked, has_drifted, has_followed, has_hold_of, is_an_overload, is_in_reach, is_still, is_worst,
-  pieces_of, splits_since, ticks_later, whole_of,
+  cracked, has_drifted, has_followed, has_hold_of, holders_are_the_ice, is_an_overload, is_in_reach,
+  is_still, is_worst, only_ice_has_moved_stones, pieces_of, splits_since, ticks_later, whole_of,
 }
 import ./outline { Outline, encloses, is_shifted, is_within_10_cm, keeps_up }
 import ./point { Line, Point }
@@ -20,9 +20,6 @@ pub type Tick = Int where 0 <= it <= ticks_a_morning
 
 // The sun takes half of the ice's strength between dawn and noon.
 pub fn strength_at(tick: Tick, at_dawn: Strength) -> Int {
-  // It has lost a hundredth for each tick, and what's left is rounded up.
-  claim 0 <= 100 * result - at_dawn * (100 - tick) < 100
-
   at_dawn - at_dawn * tick / (2 * ticks_a_morning)
 }
 
@@ -86,7 +83,13 @@ pub fn Morning.new(stones: [Stone], ice: Ice, wind: Wind) -> Morning {
 }
 
 pub fn Morning.is_over(self) -> Bool { @tick == ticks_a_morning }
-pub fn Morning.strength(self) -> Int { strength_at(@tick, @strength_at_dawn) }
+
+pub fn Morning.strength(self) -> Int {
+  // It loses a hundredth of its strength at dawn in each tick, and what's left is rounded up.
+  claim 0 <= 100 * result - @strength_at_dawn * (100 - @tick) < 100
+
+  strength_at(@tick, @strength_at_dawn)
+}
 
 // The sheet that holds a stone, unless that has grounded.
 pub fn Morning.pusher_of(self, stone: Int) -> Int? {
@@ -112,6 +115,7 @@ pub fn Morning.advance(edit self, pond: Pond) {
 
   // A stone takes one step with the sheet that pushes it, and otherwise stays where it is.
   claim every i, before in old @stones { has_followed(self, i, before) }
+  claim only_ice_has_moved_stones(old self, self)
 
   // With no ice afloat, nothing moves.
   claim if is_still(old self) { is_still(self) and @stones == old @stones }
@@ -215,6 +219,7 @@ pub fn Morning.advance(edit self, pond: Pond) {
 
   @ground_sheets(pond)
   @push()
+  proof holders_are_the_ice(old self, self)
 }
 
 pub fn Morning.finish(edit self, pond: Pond) {
@@ -323,6 +328,9 @@ fn Morning.split_at(edit self, stone: Int) {
   }
 
   claim every i, other in old @sheets { old @holders[stone] == i or @sheets[i] == other }
+  claim every i, sheet in @sheets {
+    if sheet.is_aground { (old @sheets).get(i) == sheet }
+  }
 
   // The sheet lets go of that stone. Each of its others goes with the piece on its own side of the
   // crack, if there's ice within 10 cm of it there. The other sheets keep their stones.

@@ -4,7 +4,12 @@ pub data Point { x: Int = 0, y: Int = 0 }
 
 pub const meter = 1000
 
-pub fn Point.plus(self, step: Point) -> Point { Point { x: @x + step.x, y: @y + step.y } }
+pub fn Point.plus(self, step: Point) -> Point {
+  claim result.x == @x + step.x and result.y == @y + step.y
+
+  Point { x: @x + step.x, y: @y + step.y }
+}
+
 pub fn Point.minus(self, other: Point) -> Point { Point { x: @x - other.x, y: @y - other.y } }
 
 pub fn Point.scaled(self, times: Int, over: Int = 1) -> Point {

@@ -1,6 +1,5 @@
-import ./laws { at_dawn, passes_each_tick, ticks_later }
+import ./laws { at_dawn, only_ice_has_moved_stones, passes_each_tick, ticks_later }
 import ./morning { Ice, Morning }
-import ./outline { is_within_10_cm }
 import ./pond { Pond }
 import ./stone { Stone }
 import ./wind { Wind, ticks_a_morning }
@@ -87,20 +86,12 @@ pub fn Season.take_back(edit self) -> Wind? {
   @mornings.pop()?.wind
 }
 
-// The brief's first rule, for any tick of any night. If a stone changes at all, then it has taken
-// one step with floating ice that's right at it.
-pub proof fn only_ice_moves_a_stone(season: Season, night: Int, tick: Int, stone: Int) {
+// The brief's first rule, for any tick of any night.
+pub proof fn only_ice_moves_a_stone(season: Season, night: Int, tick: Int) {
   require 0 <= night < season.mornings.size and 0 <= tick < ticks_a_morning
-  require 0 <= stone < season.playa.stones.size
   claim as_of(season.playa, season.mornings, night, tick) is some(before)
     and as_of(season.playa, season.mornings, night, tick + 1) is some(after)
-    and before.stones.get(stone) is some(was)
-    and after.stones.get(stone) is some(now)
-    and (now == was or any sheet in after.sheets {
-      not sheet.is_aground
-        and is_within_10_cm(sheet.outline, now.at)
-        and now.at == was.at.plus(after.wind.step(sheet.veer))
-    })
+    and only_ice_has_moved_stones(before, after)
 
   stones = if night == 0 { season.playa.stones } else { season.mornings[night - 1].stones }
   if at_dawn(stones, season.playa.ice[night], season.mornings[night].wind) is some(dawn) {

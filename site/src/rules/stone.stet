@@ -18,16 +18,21 @@ pub type Stone {
 }
   // A trail is continuous: it has no gaps, and it ends under its stone.
   claim @trail.size > 0 and @trail[@trail.size - 1] == @at
-  claim every i in 1..@trail.size { is_short(@trail[i].minus(@trail[i - 1])) }
+  claim every i in 1..@trail.size {
+    (@trail[i].x - @trail[i - 1].x).abs() <= 500 and (@trail[i].y - @trail[i - 1].y).abs() <= 500
+  }
 
 pub fn Stone.new(name: Str, weight: Weight, at: Point) -> Stone {
+  claim result.at == at and result.trail == [at]
+
   Stone { name, weight, at, trail: [at] }
 }
 
 // This is the only way to move a stone, or to change its trail.
 pub fn Stone.slide(edit self, step: Point) {
   proved require is_short(step)
-  claim @at == (old @at).plus(step) and @trail == old @trail + [@at]
+  claim @at.x == old @at.x + step.x and @at.y == old @at.y + step.y
+  claim @trail == old @trail + [@at]
   claim @name == old @name and @weight == old @weight
 
   @at = @at.plus(step)
