@@ -1,4 +1,5 @@
 import random
+import ./fixtures { distance_to_edge }
 import ./landscape { new_pond, new_stones }
 import ./levels { find_level }
 import ./morning { Morning }
@@ -17,22 +18,9 @@ test "sheets start afloat, and none overlaps another" (seed: u32) {
   }
 }
 
-fn distance_to_edge(at: Point, from: Point, to: Point) -> F64 {
-  (east, south) = (F64(to.x - from.x), F64(to.y - from.y))
-  (x, y) = (F64(at.x - from.x), F64(at.y - from.y))
-  along = ((x * east + y * south) / max(east * east + south * south, 1.0)).clamp(0.0, 1.0)
-  (x - along * east).hypot(y - along * south)
-}
-
 // A stone that's right beside a crack can be a few centimeters outside its piece.
 fn is_touching(sheet: Outline, at: Point) -> Bool {
-  if sheet.contains(at) { return true }
-  for i, corner in sheet.corners {
-    next = sheet.corners[(i + 1) % sheet.corners.size]
-    if distance_to_edge(at, corner, next) <= 100.0 { return true }
-  }
-
-  false
+  sheet.contains(at) or distance_to_edge(sheet, at) <= 100.0
 }
 
 fn expect_a_natural_drift(take morning: Morning, pond: Pond) {
@@ -43,6 +31,11 @@ fn expect_a_natural_drift(take morning: Morning, pond: Pond) {
       if held_before[index] is not none and morning.holders[index] is none {
         expect morning.splits.last_where(it => it.stone == index)?.tick == morning.tick - 1
       }
+
+      // The morning's report names a stone as aground, once, just when its sheet is.
+      is_stranded = morning.holders[index] is not none and morning.pusher_of(index) is none
+      times_logged = morning.groundings.count(it => it.stones.has(index))
+      expect times_logged == if is_stranded { 1 } else { 0 }
 
       sheet = morning.pusher_of(index) else continue
       expect is_touching(morning.sheets[sheet].outline, stone.at)

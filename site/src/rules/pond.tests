@@ -1,4 +1,6 @@
+import random { Rng }
 import ./fixtures { box, place }
+import ./point { Point }
 
 fn pond_with_a_bar() -> Pond {
   Pond { shore: box(-50, -30, 50, 30), bars: [box(10, 10, 20, 20)] }
@@ -51,4 +53,36 @@ test "a box of ice grounds just when it overlaps a box of land" (
   is_on_the_shore = east > 50 or south > 30
   expect pond_with_a_bar().grounds(box(west, north, east, south))
     == (is_on_the_bar or is_on_the_shore)
+}
+
+fn any_triangle(edit rng: Rng) -> Outline {
+  Outline {
+    corners: List.filled_by(3, _ => Point {
+      x: rng.between(-9999, 9999),
+      y: rng.between(-9999, 9999),
+    }),
+  }
+}
+
+// The widest gap between two triangles, looking along each edge of the first. It's negative if
+// their shadows always overlap.
+fn gap_along_edges(triangle: Outline, other: Outline) -> Int {
+  var widest = Int.min_value()
+  for i, from in triangle.corners {
+    edge = triangle.corners[(i + 1) % 3].minus(from)
+    own = triangle.corners.map(it => edge.x * it.y - edge.y * it.x).sorted()
+    others = other.corners.map(it => edge.x * it.y - edge.y * it.x).sorted()
+    widest = max(widest, max(others[0] - own[2], own[0] - others[2]))
+  }
+
+  widest
+}
+
+test "a triangle of ice grounds on one of land just when no straight line parts them" (seed: u32) {
+  var rng = random.new(seed)
+  (sheet, bar) = (any_triangle(edit rng), any_triangle(edit rng))
+  gap = max(gap_along_edges(sheet, bar), gap_along_edges(bar, sheet))
+  if gap != 0 {
+    expect Pond { shore: box(-50, -50, 50, 50), bars: [bar] }.grounds(sheet) == (gap < 0)
+  }
 }

@@ -33,8 +33,8 @@ test "a player who goes back to the night that a hint names can still match the 
   mistake: Wind,
 ) {
   set_time_limit(120s)
-  puzzle = Puzzle(busy_recipe(1))
-  answer = puzzle.answer.winds()
+  answer = List.filled_by(nights, i => Wind { heading: Heading.n.turned(5 * i), force: 2 + i })
+  puzzle = Puzzle(Recipe { ..busy_recipe(1), winds: answer })
   var winds = copy answer
   winds[night] = mistake
   match puzzle.hint(Season(puzzle.answer.playa, winds: winds)) {
