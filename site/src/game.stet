@@ -25,6 +25,13 @@ pub var is_tracing = true
 // or interrupting the playback can't change how it ends.
 pub var playback: Playback? = none
 
+// The player and the sketch are on the same pond, and what's shown belongs to the player's season.
+tested claim @season.playa == @puzzle.answer.playa and @puzzle.answer.is_over()
+
+tested claim if @playback is some(playback) {
+  @season.mornings.get(playback.night)?.wind == playback.morning.wind
+}
+
 pub type Phase = aiming | watching | finished
 
 pub live phase: Phase = if @playback is not none {

@@ -1,5 +1,6 @@
 import test_tabs { css }
 import ./pages { answer_to, open_game, play, text_of }
+import ./rules/wind { Wind }
 
 with test_tabs
 
@@ -62,4 +63,31 @@ test "a game that the first version saved still opens, with the same winds and m
     == "Agnes 66% | Bea 72% | Cora 84% | Diane 57% | Edith 88% | Ida 86% | June 84% | Karen 100%"
   tab.click("Take back")
   expect tab.stored(:local, "sailing-stones") == `{"ponds":{"5":{"winds":"1h1m130z","best":99}}}`
+}
+
+test "a tab that has fallen behind on a pond doesn't lose the other's best match" {
+  set_time_limit(120s)
+  first = open_game()
+  second = open_game(address: "/?pond=1")
+  play(second, answer_to(1)[..4])
+  first.reload()
+  play(second, answer_to(1)[4..])
+  play(first, [Wind { heading: :nnw, force: 6 }])
+  expect text_of(first, "#score") == "85% match" and text_of(second, "#score") == "100% match"
+  second.reload()
+  expect text_of(second, "#score") == "85% match"
+  second.click("Ponds")
+  expect text_of(second, ".best small") == "100%"
+}
+
+test "a challenge keeps a game of its own, apart from its pond's" {
+  tab = open_game()
+  play(tab, answer_to(1)[..1])
+  tab.visit("/?pond=1.1g272c0h11")
+  expect tab.is_visible("Night 1 of 5")
+  play(tab, answer_to(2)[..2])
+  tab.visit("/?pond=1")
+  expect text_of(tab, "li b") == "W 5"
+  tab.visit("/?pond=1.1g272c0h11")
+  expect text_of(tab, "li b") == "E 4 | NNW 5"
 }
