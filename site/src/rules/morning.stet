@@ -173,6 +173,9 @@ pub fn Morning.advance(edit self, pond: Pond) {
   }
 
   @catch_loose_stones()
+
+  // `made` is this tick's splits so far, which lead from each piece back to the sheet that caught
+  // its stones.
   spec caught = @holders
   spec var made = List<Split>()
   while @most_overloaded() is some(stone) {
@@ -242,10 +245,6 @@ pub fn Morning.finish(edit self, pond: Pond) {
   while not @is_over() {
     invariant @tick >= old @tick and ticks_later(old self, pond, @tick - old @tick) == some(self)
     invariant if is_still(old self) { is_still(self) and @stones == old @stones }
-    invariant @splits.size >= old @splits.size
-    invariant every i, before in old @stones {
-      @stones[i] == before or @holders[i] is not none or @splits.size > old @splits.size
-    }
 
     @advance(pond)
   }

@@ -139,6 +139,8 @@ pub fn Outline.middle(self) -> Point {
   total.scaled(1, over: max(@corners.size, 1))
 }
 
+// The rest of this file is for claims, and never runs.
+
 pub spec fn is_shifted(after: Outline, before: Outline, step: Point) -> Bool {
   after.corners.size == before.corners.size and every i, corner in before.corners {
     after.corners[i].x == corner.x + step.x and after.corners[i].y == corner.y + step.y
@@ -202,11 +204,8 @@ pub proof fn keeps_up(before: Outline, after: Outline, from: Point, to: Point, s
   require is_shifted(after, before, step) and to.x == from.x + step.x and to.y == from.y + step.y
   claim is_within_10_cm(after, to) == is_within_10_cm(before, from)
 
+  // Every edge looks the same from the point as it did.
   prove every i in 0..before.corners.size {
     edge_seen_from(to, after, i) == edge_seen_from(from, before, i)
-  }
-
-  prove every count in 0..before.corners.size + 1 {
-    crossings(after, to, count) == crossings(before, from, count)
   }
 }

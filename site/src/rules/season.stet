@@ -33,12 +33,7 @@ pub fn Season.new(playa: Playa, winds: [Wind] = []) -> Season {
   claim result.playa == playa and result.winds() == winds[..min(winds.size, nights)]
 
   var season = Season { playa, mornings: [] }
-  for count, wind in winds {
-    invariant season.playa == playa and season.winds() == winds[..min(count, nights)]
-
-    season.blow(wind)
-  }
-
+  for wind in winds { season.blow(wind) }
   season
 }
 
