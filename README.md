@@ -17,30 +17,40 @@ It's written in Stet, whose pages are experimental, and it has been tried only i
 
 These are proved for every pond, wind and layout of stones, in each call that returns.
 
-- **A stone moves only while ice is pushing it.** In each tick, a stone that's held by a floating sheet takes the same step as that sheet, and every other stone stays where it is. A loose stone is caught just when it's inside a floating sheet, and a held one is let go only for its load. No sheet moves onto land, and none grounds unless land is in its way.
-- **A trail is continuous.** It ends under its stone, and each point is within half a meter of the last, both east to west and north to south. A new night only adds to it.
-- **A sheet splits at the stone where the load most exceeds its strength.** It lets go of that stone and no other, and the other sheets are untouched. Ice never drags a stone whose load is over its strength, and every morning comes to an end.
+- **A season is made of ticks, and nothing else.** Each morning begins with its own night's ice and with the stones as they were left, and is exactly 50 ticks on that pond. So the rules below hold for whole games. The same winds always give the same season, and the playback of a morning goes through the same ticks.
+- **A stone moves only while ice is pushing it.** In each tick, a stone that's held by a floating sheet takes the same step as that sheet, and every other stone stays where it is. A held stone is always inside its sheet, or within 10 cm of its edge both east to west and north to south. A loose stone is caught just when it's inside a floating sheet. It stays with that sheet or a piece of it, and is let go only when that splits.
+- **Ice only drifts, splits and grounds.** A floating sheet's step is 8 cm for each unit of force, to within a millimeter each way, and only a split changes its shape or its veer. It grounds just when its next step would touch land, and then never moves again.
+- **A trail is continuous.** It ends under its stone, and each point is within half a meter of the last, both east to west and north to south. A new night only adds to it, and a take-back removes only the last night.
+- **A sheet splits at the stone where the load most exceeds its strength.** The crack runs through that stone, which is let go. Each of the sheet's other stones goes with the piece on its own side, unless the crack has left no ice there within 10 cm of it, and then it's let go too. The other sheets are untouched. The ice loses a hundredth of its strength at dawn in each tick, rounded in its favor. It never drags a stone whose load is over its strength, and every morning comes to an end.
 - **Each stone is held by at most one sheet.** A stone has room for only one holder, which is always a sheet that exists. A sheet never catches a stone that another holds.
-- **Two lines match 100% just when each stays within 1.5 m of the other,** measured at the end of each step. A total is 100% just when all of its parts are.
+- **The score is 100% just when each sketched stone's trail and its own line stay within 1.5 m of each other,** measured between the ends of their steps. The winds that made a sketch always score 100%.
 
-The proofs rest on some things that are only tested:
+The proofs stop at some geometry that's only tested:
 
-- The geometry: whether a point is inside a sheet, whether a sheet touches land, the shapes of the pieces after a split, and which piece each stone goes with. So it's tested, on generated ponds, that a moving stone stays in the water and within 10 cm of its sheet.
-- The size of a wind's step, and how fast the ice weakens.
+- **Whether a sheet touches land.** The claims take `Pond.grounds` at its word, and tests compare it with other measures on boxes and triangles. It looks at where each step ends, and not along the way. That a moving stone stays in the water is tested on generated ponds.
+- **The shapes of the pieces after a split.** The claims say which line a sheet is cut along. Tests sample real sheets to see that the pieces are all of the sheet but the crack.
+- **What "inside" and "within 10 cm" mean.** The code is proved to agree with their definitions in outline.stet, such as that a ray from a point inside crosses the edge an odd number of times. Those definitions, and the table of compass points, are tested on known shapes and against trigonometry.
 
-These are only tested too: scores below 100%, pairing each trail with its own sketched line, that the ranger's winds match the sketch, hints, forecasts, links, saving, and all that the page draws and says. The page tests read back its figures, and sample pixels of both canvases. The sounds are only tested to play without an error, and nobody has listened to them.
+These are only tested too:
+
+- **That saved games and links keep their meaning.** site/src/rules/pins.tests has fingerprints, to the millimeter, of the eight ponds and their sketches, of some wild, daily and challenge ponds, and of the trails that each of the 96 winds leaves on two ponds. A change that alters only rare games could get past them. A page test opens a game as the first version saved it.
+- **That the page hands the rules the right things.** Two `tested claim`s in game.stet are checked after each event of the page tests: the player is on the sketch's pond, and the playback is of one of the player's own winds.
+- Scores below 100%, which night a hint faults, forecasts, the log of groundings, how ponds are made, and all that the page draws and says. The page tests read back its figures, and sample pixels of both canvases. The sounds are only tested to play without an error, and nobody has listened to them.
+
+None of these rules depends on a check at run time. Sums and indexes that aren't proved safe are guarded, and it isn't proved that no guard can fail.
 
 ## What the brief left open
 
 - A wind blows *toward* one of 16 points of the compass, with a force from 1 to 6. Free ice drifts 4 m for each unit of force.
 - The load at a stone is its weight times the force. A night's sheets all have the same strength, which the sun halves by noon. A load that only equals the strength doesn't split the ice, and a tie goes to the stone whose name comes first.
-- A crack runs through the stone, the way that its sheet was going. Each piece veers one point to its own side, and never more than two from the wind.
+- A crack runs through the stone, the way that its sheet was going. It's 4 cm wide, so a stone that lies in it can be just outside the piece that pushes it. Each piece veers one point to its own side, and never more than two from the wind.
 - Thin sheets ride over one another, so only land stops them. Stones are points that don't collide, though they're drawn far larger than life and can overlap.
 - Each night's ice is settled in advance, wherever the stones are.
+- If two tabs play the same pond, the game that changed last is the one that's saved, along with the best match of either.
 
 ## The code
 
-- site/src/rules/ has no vars or views. morning.stet is the heart of it, and has most of the claims. It's all in whole millimeters, so a link draws the same trails on any device. Saved games and links hold only winds, so a change to the rules or to how ponds are made would change what they mean.
+- site/src/rules/ has no vars or views. morning.stet is the heart of it, and has most of the claims. laws.stet defines their terms, and season.stet carries them over to whole games. It's all in whole millimeters, so a link draws the same trails on any device. Saved games and links hold only winds, so a change to the rules or to how ponds are made would change what they mean.
 - site/src/paint/ draws on the canvases.
 - site/src/game.stet has the state, and the other files there are the page's parts.
 
