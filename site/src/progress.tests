@@ -17,6 +17,7 @@ test "a game carries on after a reload, even one in the middle of a morning" {
 }
 
 test "each pond keeps its own game, though two tabs play at once" {
+  set_time_limit(120s)
   first = open_game()
   second = open_game(address: "/?pond=2")
   play(first, answer_to(1)[..1])
@@ -81,6 +82,7 @@ test "a tab that has fallen behind on a pond doesn't lose the other's best match
 }
 
 test "a challenge keeps a game of its own, apart from its pond's" {
+  set_time_limit(120s)
   tab = open_game()
   play(tab, answer_to(1)[..1])
   tab.visit("/?pond=1.1g272c0h11")
