@@ -81,6 +81,20 @@ test "a tab that has fallen behind on a pond doesn't lose the other's best match
   expect text_of(second, ".best small") == "100%"
 }
 
+test "taking back a night in an old tab doesn't erase the nights that another has played" {
+  set_time_limit(120s)
+  old_tab = open_game()
+  play(old_tab, answer_to(1)[..1])
+  old_tab.hide()
+  new_tab = open_game(address: "/?pond=1")
+  play(new_tab, answer_to(1)[1..4])
+  new_tab.close()
+  old_tab.show()
+  old_tab.click("Take back")
+  old_tab.reload()
+  expect text_of(old_tab, "li b") == "W 5 | NNW 3 | WSW 3"
+}
+
 test "a challenge keeps a game of its own, apart from its pond's" {
   set_time_limit(120s)
   tab = open_game()
