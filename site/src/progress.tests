@@ -95,6 +95,42 @@ test "taking back a night in an old tab doesn't erase the nights that another ha
   expect text_of(old_tab, "li b") == "W 5 | NNW 3 | WSW 3"
 }
 
+type Move = blow | take_back | start_over | reload | visit_another_pond
+type Turns = List<(Bool, Move)> where it.size <= 6
+
+test "two tabs on one pond play one game, whichever of them makes each move" (turns: Turns) {
+  set_time_limit(120s)
+  first = open_game()
+  first.store(:local, "sailing-stones", `{"ponds":{"1":{"winds":"241b171b"}}}`)
+  first.reload()
+  second = open_game()
+  var nights: List<Text> = ["W 5", "NNW 3", "WSW 3", "NNW 3"]
+  for (is_first, move) in turns {
+    tab = if is_first { first } else { second }
+    match move {
+      :blow => if nights.size < 5 {
+        wind = Wind { heading: if is_first { :n } else { :s }, force: 1 + nights.size }
+        play(tab, [wind])
+        nights.push("{wind.heading.label} {wind.force}")
+      }
+      :take_back => if nights.pop() is not none { tab.click("Take back") }
+      :start_over => if nights.size == 5 {
+        tab.click("Start over")
+        nights.clear()
+      }
+      :reload => tab.reload()
+      :visit_another_pond => {
+        tab.click("Ponds")
+        tab.click(css("a b", text: "2. Open Water"))
+        tab.press("b")
+        tab.back()
+      }
+    }
+
+    expect first.texts(css("li b")) == nights and second.texts(css("li b")) == nights
+  }
+}
+
 test "a challenge keeps a game of its own, apart from its pond's" {
   set_time_limit(120s)
   tab = open_game()
