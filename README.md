@@ -46,7 +46,7 @@ None of these rules depends on a check at run time. Sums and indexes that aren't
 - A crack runs through the stone, the way that its sheet was going. It's 4 cm wide, so a stone that lies in it can be just outside the piece that pushes it. Each piece veers one point to its own side, and never more than two from the wind.
 - Thin sheets ride over one another, so only land stops them. Stones are points that don't collide, though they're drawn far larger than life and can overlap.
 - Each night's ice is settled in advance, wherever the stones are.
-- If two tabs play the same pond, the game that changed last is the one that's saved, along with the best match of either.
+- Each pond has one game. If it's open in two tabs, a move in either shows in both.
 
 ## The code
 

@@ -41,7 +41,7 @@ view Page() {
       <div class="side-column">
         <Notebook/>
         if game.phase == :finished and game.score is some(percent) {
-          <Verdict key={game.level.id} percent={percent}/>
+          <Verdict key={(game.level.id, game.season.winds())} percent={percent}/>
         } else {
           <WindPanel/>
         }

@@ -12,7 +12,7 @@ const first_aim = Wind { heading: :e, force: 2 }
 
 pub var level = level_in_address() else progress.first_without_a_star()
 pub var puzzle = Puzzle(@level.recipe)
-pub var season = Season(@puzzle.answer.playa, winds: progress.winds_at(@level.id))
+pub var season = Season(@puzzle.answer.playa, winds: progress.winds_at(@level.id) else [])
 pub var aim = first_aim
 
 // What the ranger said about the season as it stands.
@@ -87,8 +87,20 @@ task follow_address {
 fn open(wanted: Level) {
   @level = wanted
   @puzzle = Puzzle(wanted.recipe)
-  @season = Season(@puzzle.answer.playa, winds: progress.winds_at(wanted.id))
+  @season = Season(@puzzle.answer.playa, winds: progress.winds_at(wanted.id) else [])
   @aim = first_aim
+  forget_the_moment()
+}
+
+live saved_winds = progress.winds_at(@level.id)
+
+// A tab that fell behind would save its old game over the nights that another tab had played.
+task follow_other_tabs {
+  restart on @saved_winds
+
+  winds = @saved_winds else return
+  if winds == @season.winds() or progress.is_out_of_date { return }
+  @season = Season(@puzzle.answer.playa, winds: winds)
   forget_the_moment()
 }
 

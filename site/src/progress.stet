@@ -14,9 +14,11 @@ Progress is Json
 
 live saved = storage.slot("sailing-stones", Progress {})
 
-pub fn winds_at(pond: Str) -> List<Wind> {
-  visit = @saved.value.ponds.get(pond) else return []
-  wind_code.decode(visit.winds) else []
+// Whether this tab's latest move couldn't be saved.
+pub live is_out_of_date = @saved.has_failed
+
+pub fn winds_at(pond: Str) -> List<Wind>? {
+  wind_code.decode((try @saved.value.ponds.get(pond)).winds)
 }
 
 pub fn best_at(pond: Str) -> Percent? { @saved.value.ponds.get(pond)?.best }

@@ -1,3 +1,4 @@
+import random
 import test_tabs { css }
 import ./pages { answer_to, open_game, play, text_of }
 import ./rules/wind { Wind }
@@ -66,15 +67,17 @@ test "a game that the first version saved still opens, with the same winds and m
   expect tab.stored(:local, "sailing-stones") == `{"ponds":{"5":{"winds":"1h1m130z","best":99}}}`
 }
 
-test "a tab that has fallen behind on a pond doesn't lose the other's best match" {
+test "a worse match in one tab doesn't lose the other's best" {
   set_time_limit(120s)
   first = open_game()
   second = open_game(address: "/?pond=1")
   play(second, answer_to(1)[..4])
   first.reload()
   play(second, answer_to(1)[4..])
+  expect text_of(second, "#score") == "100% match"
+  first.click("Take back")
   play(first, [Wind { heading: :nnw, force: 6 }])
-  expect text_of(first, "#score") == "85% match" and text_of(second, "#score") == "100% match"
+  expect text_of(first, "#score") == "85% match" and text_of(second, "#score") == "85% match"
   second.reload()
   expect text_of(second, "#score") == "85% match"
   second.click("Ponds")
@@ -95,17 +98,48 @@ test "taking back a night in an old tab doesn't erase the nights that another ha
   expect text_of(old_tab, "li b") == "W 5 | NNW 3 | WSW 3"
 }
 
-type Move = blow | take_back | start_over | reload | visit_another_pond
-type Turns = List<(Bool, Move)> where it.size <= 6
+test "a morning plays on while another tab saves a different pond, but not once it's taken back" {
+  tab = open_game()
+  tab.click("Let it blow")
+  tab.store(:local, "sailing-stones", `{"ponds":{"1":{"winds":"0k"},"2":{"winds":"24"}}}`)
+  expect tab.is_visible("Morning 1 of 5")
+  tab.store(:local, "sailing-stones", `{"ponds":{"1":{"winds":""},"2":{"winds":"24"}}}`)
+  expect tab.is_visible("Night 1 of 5")
+}
 
-test "two tabs on one pond play one game, whichever of them makes each move" (turns: Turns) {
+test "an open game outlasts a save that's been cleared or damaged" {
+  tab = open_game()
+  play(tab, answer_to(1)[..1])
+  tab.store(:local, "sailing-stones", each("\{}", "[", `{"ponds":{"1":{"winds":"zz"}}}`))
+  expect text_of(tab, "li b") == "W 5"
+}
+
+test "a night that couldn't be saved outlasts another tab's save" {
+  tab = open_game()
+  play(tab, answer_to(1)[..1])
+  tab.set_storage_full(true)
+  play(tab, answer_to(1)[1..2])
+  tab.set_storage_full(false)
+  tab.store(:local, "sailing-stones", `{"ponds":{"1":{"winds":"24"},"2":{"winds":"24"}}}`)
+  expect text_of(tab, "li b") == "W 5 | NNW 3"
+}
+
+type Move = blow | take_back | start_over | reload | visit_another_pond
+
+// Opening a tab is slow, so this takes a few long runs of moves and not many short ones.
+test "two tabs on one pond play one game, whichever of them makes each move" {
   set_time_limit(120s)
+  var rng = random.new(each(0..3))
+  var moves = Move.all.list() + Move.all.list() + List.filled(6, Move.blow)
+  rng.shuffle(edit moves)
+
   first = open_game()
   first.store(:local, "sailing-stones", `{"ponds":{"1":{"winds":"241b171b"}}}`)
   first.reload()
   second = open_game()
   var nights: List<Text> = ["W 5", "NNW 3", "WSW 3", "NNW 3"]
-  for (is_first, move) in turns {
+  for move in moves {
+    is_first = rng.chance(0.5)
     tab = if is_first { first } else { second }
     match move {
       :blow => if nights.size < 5 {
@@ -127,7 +161,7 @@ test "two tabs on one pond play one game, whichever of them makes each move" (tu
       }
     }
 
-    expect first.texts(css("li b")) == nights and second.texts(css("li b")) == nights
+    for either in [first, second] { expect either.texts(css(".logbook li b")) == nights }
   }
 }
 

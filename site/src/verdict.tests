@@ -66,6 +66,15 @@ test "watching again shows each night's wind in turn, and changes nothing" {
   expect tab.is_visible("Night 1 of 5") and tab.count(css(".logbook li b")) == 0
 }
 
+test "a challenge's link goes when another tab changes the game" {
+  tab = open_game()
+  tab.store(:local, "sailing-stones", `{"ponds":{"1":{"winds":"241b171b2k"}}}`)
+  tab.click("Challenge a friend")
+  expect tab.count(css(".verdict input")) == 1
+  tab.store(:local, "sailing-stones", `{"ponds":{"1":{"winds":"241b171b2n"}}}`)
+  expect text_of(tab, "#score") == "85% match" and tab.count(css(".verdict input")) == 0
+}
+
 test "a friend who opens a challenge has the player's trails to match, and not the ranger's" {
   set_time_limit(120s)
   winds = answer_to(2)
