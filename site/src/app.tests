@@ -90,6 +90,14 @@ test "a phone shows the pond and its controls together, with nothing off the sid
   expect not tab.overflows_horizontally(css("html"))
 }
 
+// A finger on the pond aims the wind, so it can't scroll to anything that the pond hides.
+test "a phone that's held sideways shows the button that blows the wind" {
+  tab = open_game()
+  tab.resize(844, 390)
+  button = tab.bounding_box("Let it blow")
+  expect button.y + button.height <= 390.0
+}
+
 test "sound can be turned on and off during a morning that splits and grounds" {
   tab = open_game(address: "/?pond=4")
   expect tab.attribute("Sound", "aria-pressed") == "false"
