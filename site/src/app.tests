@@ -98,6 +98,21 @@ test "a phone that's held sideways shows the button that blows the wind" {
   expect button.y + button.height <= 390.0
 }
 
+test "a window of any shape shows the whole pond and that button together" {
+  set_time_limit(120s)
+  tab = open_game(address: "/?pond=8")
+  for width in [320, 390, 568, 667, 768, 860, 861, 932, 1366] {
+    for height in [320, 390, 568, 620, 621, 700, 861, 1024] {
+      // No phone is that small both ways.
+      if max(width, height) < 568 { continue }
+      tab.resize(width, height)
+      (pond, button) = (tab.bounding_box(css("#pond")), tab.bounding_box("Let it blow"))
+      expect pond.width >= 200.0 and not tab.overflows_horizontally(css("html"))
+      for box in [pond, button] { expect 0.0 <= box.y and box.y + box.height <= F64(height) }
+    }
+  }
+}
+
 test "sound can be turned on and off during a morning that splits and grounds" {
   tab = open_game(address: "/?pond=4")
   expect tab.attribute("Sound", "aria-pressed") == "false"
