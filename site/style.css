@@ -49,13 +49,24 @@ dialog h2 { font-size: 1.5rem }
 
 .panel { padding: 14px; border: 1px solid var(--line); border-radius: 14px; background: var(--panel) }
 
-/* In a narrow window, the pond comes first, with the wind's controls right under it. */
 @media (max-width: 860px) {
-  .page { padding-inline: 8px }
+  .page { --side: clamp(304px, 40vw, 380px); padding-inline: 8px }
   .page h1 { font-size: 1.1rem }
   .page > header { gap: 0 }
   .page > header button { padding-inline: 8px }
+}
+
+/* A finger on the pond aims and can't scroll, so the pond never pushes the wind's controls out of
+   the window. In a narrow one, the pond comes first, with the controls right under it. */
+@media (max-width: 860px) and (orientation: portrait) {
   main { display: flex; flex-direction: column; gap: 10px }
+  .stage { width: min(100%, (100dvh - 256px) * 114 / 92); margin-inline: auto }
   .side-column { display: contents }
+  .notebook { order: 1 }
+}
+
+/* In a short one, the controls are beside the pond, with the sketch under them. */
+@media (max-height: 620px) and (orientation: landscape) {
+  .page { --stage: calc((100dvh - 84px) * 114 / 92) }
   .notebook { order: 1 }
 }

@@ -113,6 +113,15 @@ test "a window of any shape shows the whole pond and that button together" {
   }
 }
 
+test "a full logbook and the verdict fit the smallest phone, either way up" {
+  tab = open_game(address: "/?pond=8")
+  tab.store(:local, "sailing-stones", `{"ponds":{"8":{"winds":"2l2l2l2l2l"}}}`)
+  for (width, height) in [(320, 568), (568, 320)] {
+    tab.resize(width, height)
+    expect not tab.overflows_horizontally(css("html, .logbook, .verdict"))
+  }
+}
+
 test "sound can be turned on and off during a morning that splits and grounds" {
   tab = open_game(address: "/?pond=4")
   expect tab.attribute("Sound", "aria-pressed") == "false"

@@ -1,6 +1,6 @@
 .logbook { grid-area: nights; display: flex; flex-wrap: wrap; align-content: start; gap: 8px }
 
-ol { display: grid; flex: 99 1 340px; grid-template-columns: repeat(5, 1fr); gap: 6px; margin: 0; padding: 0 }
+ol { display: grid; flex: 99 1 344px; grid-template-columns: repeat(auto-fit, minmax(64px, 1fr)); gap: 6px; margin: 0; padding: 0 }
 
 li {
   display: grid;
