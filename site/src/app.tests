@@ -1,4 +1,4 @@
-import test_tabs { css, wait }
+import test_tabs { css, open_blank_tab, wait }
 import ./pages { aim, answer_to, color_on_pond, open_game, play, text_of }
 import ./paint/frame { Spot }
 import ./rules/wind { Wind }
@@ -114,7 +114,10 @@ test "a window of any shape shows the whole pond and that button together" {
 }
 
 test "a full logbook and the verdict fit the smallest phone, either way up" {
-  tab = open_game(address: "/?pond=8")
+  // A touch screen has larger buttons.
+  tab = open_blank_tab()
+  tab.add_touch_screen()
+  tab.visit("/?pond=8")
   tab.store(:local, "sailing-stones", `{"ponds":{"8":{"winds":"2l2l2l2l2l"}}}`)
   for (width, height) in [(320, 568), (568, 320)] {
     tab.resize(width, height)

@@ -8,5 +8,5 @@ ul { display: flex; flex-wrap: wrap; gap: 5px; margin: 0; padding: 0; list-style
 li { margin: 0; padding: 2px 9px; border-radius: 99px; background: #40263a; color: #ffc4ba; font-size: 0.82rem }
 li.perfect { background: #1b3b3c; color: #a9ecd0 }
 
-.actions { display: grid; grid-template-columns: 1fr 1fr; gap: 8px }
-.actions > * { height: 40px }
+.actions { display: flex; flex-wrap: wrap; gap: 8px }
+.actions > * { flex: 1 1 40%; height: 40px }
