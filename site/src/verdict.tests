@@ -66,6 +66,23 @@ test "watching again shows each night's wind in turn, and changes nothing" {
   expect tab.is_visible("Night 1 of 5") and tab.count(css(".logbook li b")) == 0
 }
 
+test "a late click on the button that blows the wind doesn't lose the game for good" {
+  tab = open_game(address: "/?pond=5")
+  tab.store(:local, "sailing-stones", `{"ponds":{"5":{"winds":"1h1m130z"}}}`)
+  tab.click("Let it blow")
+  button = tab.bounding_box("Let it blow")
+  tab.point_at("Let it blow", button.width - 40.0, button.height - 5.0)
+  wait(7s)
+
+  // The verdict has taken the button's place, and "Start over" is under the pointer.
+  tab.pointer_down()
+  tab.pointer_up()
+  expect tab.is_visible("Night 1 of 5")
+  tab.click("Undo")
+  tab.reload()
+  expect text_of(tab, ".logbook li b") == "ESE 4 | SW 4 | SSE 3 | ENE 3 | E 2"
+}
+
 test "a challenge's link goes when another tab changes the game" {
   tab = open_game()
   tab.store(:local, "sailing-stones", `{"ponds":{"1":{"winds":"241b171b2k"}}}`)
