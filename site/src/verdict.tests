@@ -83,6 +83,21 @@ test "a late click on the button that blows the wind doesn't lose the game for g
   expect text_of(tab, ".logbook li b") == "ESE 4 | SW 4 | SSE 3 | ENE 3 | E 2"
 }
 
+test "whichever button is pressed, one more press has the finished game back" {
+  set_time_limit(120s)
+  tab = open_game()
+  tab.store(:local, "sailing-stones", `{"ponds":{"1":{"winds":"241b171b2n"}}}`)
+  for label in tab.texts(css("main button")) {
+    tab.click(label)
+    if ["Undo", "Skip", "Let it blow"].first_where(it => tab.is_visible(it)) is some(way_back) {
+      tab.click(way_back)
+    }
+
+    tab.reload()
+    expect text_of(tab, ".logbook li b") == "W 5 | NNW 3 | WSW 3 | NNW 3 | NNW 6"
+  }
+}
+
 test "a challenge's link goes when another tab changes the game" {
   tab = open_game()
   tab.store(:local, "sailing-stones", `{"ponds":{"1":{"winds":"241b171b2k"}}}`)
