@@ -2,7 +2,7 @@
 
 A puzzle in a web page. On some dry lake beds, thin ice driven by a light wind shoves stones across the mud. A ranger has sketched the trails of five such mornings, and you have five nights to make the same ones.
 
-Each night, drag on the pond (or use the dial, its buttons or the arrow keys) to set one wind, and let it blow. At sunrise the ice drifts, pushing its stones, running aground and splitting around boulders. After the fifth morning the pond dries, and your trails are scored against the sketch. You can take back a night or ask for a hint at no cost.
+Each night, drag on the pond (or use the dial, its buttons or the arrow keys) to set one wind, and let it blow. At sunrise the ice drifts, pushing its stones, running aground and splitting around boulders. After the fifth morning the pond dries, and your trails are scored against the sketch. You can take back a night or ask for a hint at no cost, and "Start over" offers an Undo for ten seconds.
 
 There are eight ponds that add one idea at a time, a pond of the day, and wild ponds made from a random seed. "Challenge a friend" gives a link whose sketch is your own trails. Games and best scores are kept in the browser.
 

@@ -18,6 +18,9 @@ pub var aim = first_aim
 // What the ranger said about the season as it stands.
 pub var hint: Hint? = none
 
+// The winds of a game that has just been started over.
+var discarded: List<Wind>? = none
+
 // Whether the sketch is laid over the pond.
 pub var is_tracing = true
 
@@ -105,9 +108,20 @@ task follow_other_tabs {
 }
 
 pub fn start_over() {
+  winds = @season.winds()
   @season = Season(@puzzle.answer.playa)
   @aim = first_aim
   save_change()
+  @discarded = winds
+}
+
+task offer_to_undo {
+  run while @discarded is not none
+
+  if await toasts.show_with_button("You've started over.", "Undo") and @discarded is some(winds) {
+    @season = Season(@puzzle.answer.playa, winds: winds)
+    save_change()
+  }
 }
 
 fn save_change() {
@@ -115,10 +129,11 @@ fn save_change() {
   progress.record(@level.id, @season.winds(), @score)
 }
 
-// The playback and the hint are both about a season that has just changed.
+// The playback, the hint and the offer to undo are all about a season that has just changed.
 fn forget_the_moment() {
   @playback = none
   @hint = none
+  @discarded = none
 }
 
 pub fn set_aim(wind: Wind) {

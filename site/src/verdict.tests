@@ -98,6 +98,25 @@ test "whichever button is pressed, one more press has the finished game back" {
   }
 }
 
+test "the offer to undo goes with the next change, so it can't replace some other game" {
+  set_time_limit(120s)
+  tab = open_game()
+  tab.store(:local, "sailing-stones", `{"ponds":{"1":{"winds":"241b171b2n"}}}`)
+  tab.click("Start over")
+  expect tab.is_visible("Undo")
+  match each("here", "another tab", "another pond") {
+    "here" => tab.press("b")
+    "another tab" => tab.store(:local, "sailing-stones", `{"ponds":{"1":{"winds":"24"}}}`)
+    else => {
+      tab.click("Ponds")
+      tab.click(css("a b", text: "2. Open Water"))
+    }
+  }
+
+  wait(1s)
+  expect not tab.is_visible("Undo")
+}
+
 test "a challenge's link goes when another tab changes the game" {
   tab = open_game()
   tab.store(:local, "sailing-stones", `{"ponds":{"1":{"winds":"241b171b2k"}}}`)
