@@ -7,13 +7,15 @@ import ./keys
 import ./logbook { Logbook }
 import ./notebook { Notebook }
 import ./pond_picker { PondPicker }
-import ./sound
+import ./sound { Loudspeaker, WebAudio }
 import ./stage { Stage }
 import ./verdict { Verdict }
 import ./wind_panel { WindPanel }
 
 // The built page can be served from any folder.
 const config = site.Config { base: "./" }
+
+with Loudspeaker = WebAudio {}
 
 view Page() {
   var is_picking = false

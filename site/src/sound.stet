@@ -33,7 +33,7 @@ fn white_noise(context: AudioContext) -> AudioBuffer {
 }
 
 // Noise around `pitch` hertz, which swells for `rise` seconds and then dies away for `fall`.
-data Burst { pitch: F64, sharpness: F64, volume: F64, rise: F64, fall: F64 }
+pub data Burst { pitch: F64, sharpness: F64, volume: F64, rise: F64, fall: F64 }
 
 const crack = Burst { pitch: 2600.0, sharpness: 3.0, volume: 0.7, rise: 0.003, fall: 0.35 }
 const crunch = Burst { pitch: 170.0, sharpness: 1.2, volume: 0.9, rise: 0.02, fall: 0.6 }
@@ -48,7 +48,18 @@ fn gust(force: F64) -> Burst {
   }
 }
 
-fn play(burst: Burst) {
+// This is a port so that tests can listen.
+pub port Loudspeaker {
+  play(burst: Burst)
+}
+
+pub data WebAudio {}
+
+pub WebAudio is Loudspeaker {
+  fn play(self, burst: Burst) { make_noise(burst) }
+}
+
+fn make_noise(burst: Burst) {
   Speaker { context, noise } = @speaker else return
   source = AudioBufferSourceNode(context, buffer: noise, loop_value: true)
   filter = BiquadFilterNode(context, type: :bandpass, frequency: burst.pitch, q: burst.sharpness)
@@ -71,7 +82,7 @@ task blow {
   run while game.phase == :watching
 
   loop {
-    play(gust(F64(game.wind.force)))
+    Loudspeaker.play(gust(F64(game.wind.force)))
     await sleep(1.1s)
   }
 }
@@ -79,11 +90,11 @@ task blow {
 task crack_at_each_split {
   restart on @split_count
 
-  if @split_count > 0 { play(crack) }
+  if @split_count > 0 { Loudspeaker.play(crack) }
 }
 
 task crunch_at_each_grounding {
   restart on @grounding_count
 
-  if @grounding_count > 0 { play(crunch) }
+  if @grounding_count > 0 { Loudspeaker.play(crunch) }
 }
