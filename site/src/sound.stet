@@ -82,6 +82,8 @@ task blow {
   run while game.phase == :watching
 
   loop {
+    // A hidden tab gets no frames, so its morning waits, and the wind has to wait with it.
+    _ = await Window.next_frame()
     Loudspeaker.play(gust(F64(game.wind.force)))
     await sleep(1.1s)
   }
