@@ -41,6 +41,14 @@ test "a wrong last wind is marked stone by stone, and shown in red" {
   expect astray.r > 3 * astray.g and on_the_line.r < 2 * on_the_line.g
 }
 
+test "trails that only stop short aren't said to be off the sketch" {
+  tab = open_game()
+  tab.store(:local, "sailing-stones", `{"ponds":{"1":{"winds":"241b171b00"}}}`)
+  expect text_of(tab, "#score") == "91% match"
+  expect text_of(tab, ".verdict p")
+    == "Close. Your trails keep to the sketch, but leave some of it out."
+}
+
 test "the verdict waits for the fifth morning to end" {
   set_time_limit(120s)
   tab = open_game()
