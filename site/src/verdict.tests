@@ -1,7 +1,11 @@
 import test_tabs { css, wait }
 import ./pages { answer_to, color_on_pond, open_game, play, text_of }
 import ./paint/frame { Spot }
-import ./rules/wind { Wind }
+import ./rules/levels { numbered }
+import ./rules/puzzle { Puzzle }
+import ./rules/season { Season }
+import ./rules/wind { Heading, Wind }
+import ./rules/wind_code
 
 with test_tabs
 
@@ -47,6 +51,33 @@ test "trails that only stop short aren't said to be off the sketch" {
   expect text_of(tab, "#score") == "91% match"
   expect text_of(tab, ".verdict p")
     == "Close. Your trails keep to the sketch, but leave some of it out."
+}
+
+test "whatever the last wind, what the remark says of the trails is so" {
+  set_time_limit(120s)
+  tab = open_game()
+  puzzle = Puzzle(numbered[0].recipe)
+  var remarks = Set<Text>()
+  for heading in Heading.all {
+    for force in [1, 4, 6] {
+      winds = puzzle.answer.winds()[..4].list() + [Wind { heading, force }]
+      tab.store(
+        :local,
+        "sailing-stones",
+        `{"ponds":{"1":{"winds":"` + wind_code.encode(winds) + `"}}}`,
+      )
+      marks = puzzle.marks(Season(puzzle.answer.playa, winds: winds).stones())
+      has_red = marks.any(mark => not mark.strays.is_empty())
+      is_perfect = marks.all(mark => mark.likeness.is_perfect())
+      said = text_of(tab, ".verdict p")
+      if said.contains("red stretches") { expect has_red }
+      if said.contains("keep to the sketch") { expect not has_red and not is_perfect }
+      expect said.contains("that's the sketch") == is_perfect
+      remarks.add(said)
+    }
+  }
+
+  expect remarks.size >= 3
 }
 
 test "the verdict waits for the fifth morning to end" {
