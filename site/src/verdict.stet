@@ -8,11 +8,12 @@ import ./rating { Rating }
 import ./rules/levels { challenge, level_after }
 import ./rules/likeness { Percent, stars }
 
-table remark(stars: Int) -> Str {
-  3    => "Stone for stone, that's the sketch."
-  2    => "Close. The red stretches are off the sketch."
-  1    => "There's a likeness. A hint will say which night went astray."
-  else => "Fine trails, but not the ones in the sketch."
+table remark(stars: Int, has_strays: Bool) -> Str {
+  3 | _     => "Stone for stone, that's the sketch."
+  2 | true  => "Close. The red stretches are off the sketch."
+  2 | false => "Close. Your trails keep to the sketch, but leave some of it out."
+  1 | _     => "There's a likeness. A hint will say which night went astray."
+  _ | _     => "Fine trails, but not the ones in the sketch."
 }
 
 // The link holds the pond and the winds, so it needs no server.
@@ -38,7 +39,7 @@ pub view Verdict(percent: Percent) {
       <h2 id="score" tabindex="-1" autofocus>"{percent}% match"</h2>
       <Rating count={stars(percent)}/>
     </header>
-    <p>{remark(stars(percent))}</p>
+    <p>{remark(stars(percent), game.marks.any(mark => not mark.strays.is_empty()))}</p>
     <ul>
       for mark in game.marks {
         <li class.perfect={mark.likeness.is_perfect()}>
