@@ -13,12 +13,22 @@ It's written in Stet, whose pages are experimental, and it has been tried only i
     stet prove
     stet release        # writes the site to site/dist
 
+## Questions for the owner
+
+The brief doesn't settle these. A yes to either of the first two would change some saved games and links.
+
+1. **Should ice catch a stone that it only brushes?** A sheet looks for stones between its steps, so a corner can pass over one and leave it. That happens in about 1 morning in 640, as to Cora on pond 2 with a first wind of SSE 4.
+2. **Should every night of a sketch move a stone?** About 1 wild or daily pond in 180 has a night that moves none of the sketched stones, such as the fifth of wild-294. It can still be matched, but nothing tells the player that the night is blank.
+3. **Should the forecast allow for grounding?** Its red "too much at 11:06" assumes that the sheet is still moving then. With random winds about 1 in 4 such splits doesn't come as forecast, as for Ida on pond 5 with a first wind of N 3. Allowing for that would give away part of the puzzle.
+4. **Should the page remember winds that were taken back?** Going back to night 2, as a hint may advise, forgets the winds of nights 3 to 5. The winds of a best match aren't kept either, only its score.
+5. **Should "Ponds" list the other games that are saved?** A wild pond, a challenge or an earlier day's pond keeps its game, but only its address leads back to it.
+
 ## The rules that it keeps
 
 These are proved for every pond, wind and layout of stones, in each call that returns.
 
-- **A season is made of ticks, and nothing else.** Each morning begins with its own night's ice and with the stones as they were left, and is exactly 50 ticks on that pond. So the rules below hold for whole games. The same winds always give the same season, and the playback of a morning goes through the same ticks.
-- **A stone moves only while ice is pushing it.** In each tick, a stone that's held by a floating sheet takes the same step as that sheet, and every other stone stays where it is. A held stone is always inside its sheet, or within 10 cm of its edge both east to west and north to south. A loose stone is caught just when it's inside a floating sheet. It stays with that sheet or a piece of it, and is let go only when that splits.
+- **A season is made of ticks, and nothing else.** Each morning begins with its own night's ice and with the stones as they were left, and is exactly 50 ticks on that pond. So the rules below hold for whole games. The same winds always give the same season, and the playback only ever shows one of those ticks.
+- **A stone moves only while ice is pushing it.** In each tick, a stone that's held by a floating sheet takes the same step as that sheet, and every other stone stays where it is. A held stone is always inside its sheet, or within 10 cm of its edge both east to west and north to south. A loose stone is caught just when it's inside a floating sheet as a tick begins. It stays with that sheet or a piece of it, and is let go only when that splits.
 - **Ice only drifts, splits and grounds.** A floating sheet's step is 8 cm for each unit of force, to within a millimeter each way, and only a split changes its shape or its veer. It grounds just when its next step would touch land, and then never moves again.
 - **A trail is continuous.** It ends under its stone, and each point is within half a meter of the last, both east to west and north to south. A new night only adds to it, and a take-back removes only the last night.
 - **A sheet splits at the stone where the load most exceeds its strength.** The crack runs through that stone, which is let go. Each of the sheet's other stones goes with the piece on its own side, unless the crack has left no ice there within 10 cm of it, and then it's let go too. The other sheets are untouched. The ice loses a hundredth of its strength at dawn in each tick, rounded in its favor. It never drags a stone whose load is over its strength, and every morning comes to an end.
@@ -35,7 +45,8 @@ These are only tested too:
 
 - **That saved games and links keep their meaning.** site/src/rules/pins.tests has fingerprints, to the millimeter, of the eight ponds and their sketches, of some wild, daily and challenge ponds, and of the trails that each of the 96 winds leaves on two ponds. A change that alters only rare games could get past them. A page test opens a game as the first version saved it.
 - **That the page hands the rules the right things.** Two `tested claim`s in game.stet are checked after each event of the page tests: the player is on the sketch's pond, and the playback is of one of the player's own winds.
-- Scores below 100%, which night a hint faults, forecasts, the log of groundings, how ponds are made, and all that the page draws and says. The page tests read back its figures, and sample pixels of both canvases. The sounds are only tested to play without an error, and nobody has listened to them.
+- **That the page doesn't lose a game.** Tests play one pond in two tabs, press each button of a finished game, and fill or damage the storage. If a save can't be read at all, the page starts afresh, with no games or best scores.
+- Which stones are sketched, scores below 100%, that a playback runs to its end, which night a hint faults, forecasts, the log of groundings, how ponds are made, and all that the page draws and says. The page tests read back its figures, and sample pixels of both canvases. Tests count a morning's sounds and see that a hidden tab makes none, but nobody has listened to them.
 
 None of these rules depends on a check at run time. Sums and indexes that aren't proved safe are guarded, and it isn't proved that no guard can fail.
 
