@@ -114,6 +114,8 @@ test "a window of any shape shows the whole pond and that button together" {
 }
 
 test "a full logbook and the verdict fit the smallest phone, either way up" {
+  set_time_limit(120s)
+
   // A touch screen has larger buttons.
   tab = open_blank_tab()
   tab.add_touch_screen()

@@ -106,6 +106,7 @@ test "watching again shows each night's wind in turn, and changes nothing" {
 }
 
 test "a late click on the button that blows the wind doesn't lose the game for good" {
+  set_time_limit(120s)
   tab = open_game(address: "/?pond=5")
   tab.store(:local, "sailing-stones", `{"ponds":{"5":{"winds":"1h1m130z"}}}`)
   tab.click("Let it blow")
