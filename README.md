@@ -13,15 +13,25 @@ It's written in Stet, whose pages are experimental, and it has been tried only i
     stet prove
     stet release        # writes the site to site/dist
 
-## Questions for the owner
+## Going back to a night
 
-The brief doesn't settle these. A yes to either of the first two would change some saved games and links.
+- **Opening it.** Press a played night in the logbook, or its key from 1 to 5, even after the verdict or during a playback, which ends. The pond shows that night's ice and the stones as the earlier mornings left them, and the aim becomes its wind. "Leave it" or Escape brings back the verdict, or the next unplayed night with the aim that it had.
+- **Its clock** runs from 7:00 to 12:00 in six-minute steps. After 7:00 it shows the morning that was played, held still, whatever is being aimed. Changing the aim returns it to 7:00.
+- **Changing it.** "Let it blow" replaces that night's wind, and saves the game at once. The later nights keep their winds, and their mornings play in turn.
+- **On an open night,** a hint is what it would be with only the earlier nights played, and "Take back" is disabled. A hint that faults a night has a button that opens it.
+- **An open night isn't saved.** A reload, another pond, or another tab's change to this game closes it.
+- **The best match.** Each pond, and each challenge, keeps the winds of its best score, and a tie keeps the earlier ones. "Back to my best" restores them, and offers an Undo. It's there whenever they differ from the game's, except during a playback or on an open night.
+- **A best that was saved without winds** keeps its score. It takes the winds of the first finished game that equals or beats it, counting the one already saved.
 
-1. **Should ice catch a stone that it only brushes?** A sheet looks for stones between its steps, so a corner can pass over one and leave it. That happens in about 1 morning in 640, as to Cora on pond 2 with a first wind of SSE 4.
-2. **Should every night of a sketch move a stone?** About 1 wild or daily pond in 180 has a night that moves none of the sketched stones, such as the fifth of wild-294. It can still be matched, but nothing tells the player that the night is blank.
-3. **Should the forecast allow for grounding?** Its red "too much at 11:06" assumes that the sheet is still moving then. With random winds about 1 in 4 such splits doesn't come as forecast, as for Ida on pond 5 with a first wind of N 3. Allowing for that would give away part of the puzzle.
-4. **Should the page remember winds that were taken back?** Going back to night 2, as a hint may advise, forgets the winds of nights 3 to 5. The winds of a best match aren't kept either, only its score.
-5. **Should "Ponds" list the other games that are saved?** A wild pond, a challenge or an earlier day's pond keeps its game, but only its address leads back to it.
+## Its limits
+
+The owner has settled that these stay as they are.
+
+- **Ice can miss a stone that it only brushes.** A sheet looks for stones between its steps, so a corner can pass over one and leave it. That happens in about 1 morning in 640, as to Cora on pond 2 with a first wind of SSE 4.
+- **A night of a sketch can be blank.** About 1 wild or daily pond in 180 has a night that moves none of the sketched stones, such as the fifth of wild-294. It can still be matched, but nothing tells the player that the night is blank.
+- **The forecast doesn't allow for grounding.** Its red "too much at 11:06" assumes that the sheet is still moving then. With random winds about 1 in 4 such splits doesn't come as forecast, as for Ida on pond 5 with a first wind of N 3.
+- **A wind that's taken back is forgotten,** once the aim moves on. To change a night and keep the later winds, open it.
+- **"Ponds" doesn't list every saved game.** A wild pond, a challenge or an earlier day's pond keeps its game, but only its address leads back to it.
 
 ## The rules that it keeps
 
