@@ -1,5 +1,5 @@
 import ./laws { at_dawn, only_ice_has_moved_stones, passes_each_tick, ticks_later }
-import ./morning { Ice, Morning }
+import ./morning { Ice, Morning, Tick }
 import ./pond { Pond }
 import ./stone { Stone }
 import ./wind { Wind, ticks_a_morning }
@@ -59,6 +59,15 @@ pub fn Season.dawn(self, night: Int, wind: Wind) -> Morning {
   Morning(@stones_after(night), @playa.ice[night], wind)
 }
 
+// A played morning, as it was after so many ticks.
+pub fn Season.moment(self, night: Int, tick: Tick) -> Morning {
+  claim as_of(@playa, @mornings, night, tick) == some(result) and result.tick == tick
+
+  var morning = @dawn(night, @mornings[night].wind)
+  while morning.tick < tick { morning.advance(@playa.pond) }
+  morning
+}
+
 // Plays out the next morning, unless all five have passed.
 pub fn Season.blow(edit self, wind: Wind) {
   claim @winds() == if old @is_over() { old @winds() } else { old @winds() + [wind] }
@@ -79,6 +88,19 @@ pub fn Season.take_back(edit self) -> Wind? {
   claim @playa == old @playa and @mornings == (old @mornings)[..max(old @mornings.size - 1, 0)]
 
   @mornings.pop()?.wind
+}
+
+// Gives a played night another wind. The later nights keep theirs, which blow on the stones
+// wherever they now lie.
+pub fn Season.change(edit self, night: Int, wind: Wind) {
+  require 0 <= night < @mornings.size
+  claim @winds() == (old @winds()).with_item_at(night, wind)
+  claim @playa == old @playa and @mornings.starts_with((old @mornings)[..night])
+
+  later = @winds()[night + 1..].list()
+  @mornings.truncate(night)
+  @blow(wind)
+  for kept in later { @blow(kept) }
 }
 
 // The brief's first rule, for any tick of any night.

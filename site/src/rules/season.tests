@@ -33,3 +33,28 @@ test "taking back a night leaves no trace of it" {
   expect season.take_back() == east
   expect season.take_back() is none
 }
+
+test "a later wind blows on the stones where a changed night has left them" {
+  // Agnes is carried clear of the second night's ice, which used to take her south.
+  var season = Season(playa(), winds: [east, south, east])
+  season.change(0, Wind { heading: :e, force: 3 })
+  expect season.winds() == [Wind { heading: :e, force: 3 }, south, east]
+  expect season.stones().map(stone => stone.at) == [place(6, 0), place(26, 0)]
+}
+
+test "a changed season is the one that its winds make from the first night" (wind: Wind) {
+  var winds: List<Wind> = [east, south, east, south, east]
+  winds.truncate(each(3, 5))
+  var season = Season(playa(), winds: winds)
+  night = each(0..3)
+  season.change(night, wind)
+  winds[night] = wind
+  expect season == Season(playa(), winds: winds)
+}
+
+test "a morning's moments run from its dawn to its end" {
+  season = Season(playa(), winds: [east, south, east])
+  expect season.moment(1, 0) == season.dawn(1, south)
+  expect season.moment(1, 25).stones.map(stone => stone.at) == [place(-6, 4), place(14, 0)]
+  expect season.moment(1, 50) == season.mornings[1]
+}
