@@ -1,6 +1,7 @@
 // The game that's being played.
 import router
 import widgets/toasts
+import ./open_night { OpenNight }
 import ./playback { Playback }
 import ./progress
 import ./rules/levels { Level, find_level }
@@ -13,9 +14,14 @@ const first_aim = Wind { heading: :e, force: 2 }
 pub var level = level_in_address() else progress.first_without_a_star()
 pub var puzzle = Puzzle(@level.recipe)
 pub var season = Season(@puzzle.answer.playa, winds: progress.winds_at(@level.id) else [])
-pub var aim = first_aim
 
-// What the ranger said about the season as it stands.
+// The aim for the next unplayed night, which waits while an earlier one is open.
+var next_aim = first_aim
+pub var opened: OpenNight? = none
+
+pub live aim = @opened?.aim else @next_aim
+
+// What the ranger said about the season as it stands, or as it stood on the open night.
 pub var hint: Hint? = none
 
 // The winds of a game that has just been started over.
@@ -35,11 +41,13 @@ tested claim if @playback is some(playback) {
   @season.mornings.get(playback.night)?.wind == playback.morning.wind
 }
 
+tested claim if @opened is some(opened) { opened.night < @season.mornings.size and @playback is none }
+
 pub type Phase = aiming | watching | finished
 
 pub live phase: Phase = if @playback is not none {
   :watching
-} else if @season.is_over() {
+} else if @season.is_over() and @opened is none {
   :finished
 } else {
   :aiming
@@ -54,15 +62,19 @@ pub live score = if @season.is_over() { some(score_of(@marks)) } else { none }
 // The wind that's blowing, or else the one that's being aimed.
 pub live wind = @playback?.morning.wind else @aim
 
-pub live has_hint = @phase != :watching and @score != 100
+pub live has_hint = @phase == :aiming or (@phase == :finished and @score != 100)
+
+pub live can_take_back = not @season.mornings.is_empty() and @opened is none
 
 pub live is_untouched = @season.mornings.is_empty() and @aim == first_aim
 
-// How many mornings the player has seen to their end.
-pub live mornings_seen = @playback?.night else @season.mornings.size
+// How many mornings come before the one that's being aimed or watched.
+pub live mornings_seen = @playback?.night else @opened?.night else @season.mornings.size
 
 // The morning that's about to begin, or the last one if there are no more.
-pub live resting = if @season.is_over() {
+pub live resting = if @opened is some(opened) {
+  @season.dawn(opened.night, opened.aim)
+} else if @season.is_over() {
   @season.mornings[@season.mornings.size - 1]
 } else {
   @season.dawn(@season.mornings.size, @aim)
@@ -91,7 +103,7 @@ fn open(wanted: Level) {
   @level = wanted
   @puzzle = Puzzle(wanted.recipe)
   @season = Season(@puzzle.answer.playa, winds: progress.winds_at(wanted.id) else [])
-  @aim = first_aim
+  @next_aim = first_aim
   forget_the_moment()
 }
 
@@ -110,7 +122,7 @@ task follow_other_tabs {
 pub fn start_over() {
   winds = @season.winds()
   @season = Season(@puzzle.answer.playa)
-  @aim = first_aim
+  @next_aim = first_aim
   save_change()
   @discarded = winds
 }
@@ -129,15 +141,30 @@ fn save_change() {
   progress.record(@level.id, @season.winds(), @score)
 }
 
-// The playback, the hint and the offer to undo are all about a season that has just changed.
+// The playback, the open night, the hint and the offer to undo are all about a season that has just
+// changed.
 fn forget_the_moment() {
   @playback = none
+  @opened = none
   @hint = none
   @discarded = none
 }
 
+pub fn open_night(night: Int) {
+  @opened = OpenNight.of(@season, night) else return
+  @playback = none
+  @hint = none
+}
+
+pub fn leave_night() {
+  if @opened is none { return }
+  @opened = none
+  @hint = none
+}
+
 pub fn set_aim(wind: Wind) {
-  if @phase == :aiming { @aim = wind }
+  if @phase != :aiming { return }
+  if edit @opened is some(opened) { opened.set_aim(wind) } else { @next_aim = wind }
 }
 
 pub fn turn(points: Int) {
@@ -150,18 +177,20 @@ pub fn strengthen(amount: Int) {
 
 pub fn blow() {
   if @phase != :aiming { return }
-  @season.blow(@aim)
+  night = @mornings_seen
+  if @opened is none { @season.blow(@aim) } else { @season.change(night, @aim) }
   save_change()
-  @playback = Playback(@season, @season.mornings.size - 1)
+  @playback = Playback(@season, night)
 }
 
 pub fn take_back() {
-  @aim = @season.take_back() else return
+  if not @can_take_back { return }
+  @next_aim = @season.take_back() else return
   save_change()
 }
 
 pub fn ask_for_hint() {
-  if @has_hint { @hint = @puzzle.hint(@season) }
+  if @has_hint { @hint = @puzzle.hint(@season.before(@mornings_seen)) }
 }
 
 pub fn replay() {

@@ -4,7 +4,7 @@ ol { display: grid; flex: 99 1 344px; grid-template-columns: repeat(auto-fit, mi
 
 li {
   display: grid;
-  place-content: center;
+  align-items: center;
   height: 44px;
   margin: 0;
   border: 1px dashed var(--line);
@@ -13,8 +13,10 @@ li {
   line-height: 1.2;
 }
 
-li:has(b) { border-style: solid; background: var(--panel) }
+li:has(b) { border-style: solid }
 li[aria-current] { border: 1px solid var(--amber) }
+li.open { box-shadow: 0 0 0 2px var(--amber) }
+li button { display: grid; place-content: center; height: 100%; min-height: 0; padding: 0; border-radius: 9px; text-align: center; line-height: inherit }
 li small { color: var(--soft); font-size: 0.75rem }
 li b { display: flex; align-items: center; gap: 3px; font-size: 0.85rem; white-space: nowrap }
 

@@ -9,9 +9,9 @@ live status = if game.hint is some(hint) {
   advice(hint)
 } else if game.playback is some(playback) {
   "The sun is up, and the wind blows toward the {playback.morning.wind.heading.words}."
-} else if game.season.mornings.last() is some(morning) {
-  count = game.season.mornings.size
-  "Morning {count}: {report(game.season.stones_after(count - 1), morning)}"
+} else if not game.season.mornings.is_empty() {
+  night = game.opened?.night else (game.season.mornings.size - 1)
+  "Morning {night + 1}: {report(game.season.stones_after(night), game.season.mornings[night])}"
 } else {
   "You have five winds to make the trails in the ranger's sketch. Point the arrows along the first stretch of the lines, and let it blow."
 }
@@ -21,7 +21,7 @@ pub view Logbook() {
     <ol>
       for night in 0..nights { <Night night={night}/> }
     </ol>
-    <button disabled={game.season.mornings.is_empty()} on.click={game.take_back()}>
+    <button disabled={not game.can_take_back} on.click={game.take_back()}>
       <Icon name={icons.undo_2}/>"Take back"
     </button>
     <button disabled={not game.has_hint} on.click={game.ask_for_hint()}>
@@ -32,15 +32,22 @@ pub view Logbook() {
 }
 
 view Night(night: Int) {
-  <li aria-current={if night == game.mornings_seen { "step" }}>
-    <small>"Night {night + 1}"</small>
+  <li
+    aria-current={if night == game.mornings_seen { "step" }}
+    class.open={night == game.opened?.night}
+  >
     if game.season.mornings.get(night)?.wind is some(wind) {
-      <b>
-        <svg viewBox="-8 -8 16 16" aria-hidden="true">
-          <path d="M0 6V-6m-4 4l4 -4l4 4" transform="rotate({degrees(wind.heading)})"/>
-        </svg>
-        "{wind.heading.label} {wind.force}"
-      </b>
+      <button class="plain" on.click={game.open_night(night)}>
+        <small>"Night {night + 1}"</small> " "
+        <b>
+          <svg viewBox="-8 -8 16 16" aria-hidden="true">
+            <path d="M0 6V-6m-4 4l4 -4l4 4" transform="rotate({degrees(wind.heading)})"/>
+          </svg>
+          "{wind.heading.label} {wind.force}"
+        </b>
+      </button>
+    } else {
+      <small>"Night {night + 1}"</small>
     }
   </li>
 }

@@ -4,7 +4,7 @@ import ./paint/frame { Spot }
 import ./paint/sketch
 import ./rules/levels { numbered }
 import ./rules/puzzle { Puzzle }
-import ./rules/wind { Wind }
+import ./rules/wind { Heading, Wind }
 
 // Frames are few, since each one has to be painted.
 pub fn open_game(address: Str = "/") -> BrowserTab {
@@ -14,6 +14,21 @@ pub fn open_game(address: Str = "/") -> BrowserTab {
   wait(500ms)
   tab
 }
+
+// Reads winds as the logbook writes them, as in "ESE 4 | SW 3".
+pub fn winds_of(text: Str) -> List<Wind> {
+  text.split_text(" | ").list().map(written => {
+    (label, force) = written.cut(' ')
+    Wind {
+      heading: Heading.all.first_where(it => it.label == label) else panic("no such heading"),
+      force: force?.to_int() else panic("no force"),
+    }
+  })
+}
+
+pub fn logged(tab: BrowserTab) -> Text { text_of(tab, ".logbook li b") }
+pub fn wind_shown(tab: BrowserTab) -> Text { text_of(tab, "output b") }
+pub fn saved_text(tab: BrowserTab) -> Text? { tab.stored(:local, "sailing-stones") }
 
 pub fn answer_to(pond: Int) -> List<Wind> { Puzzle(numbered[pond - 1].recipe).answer.winds() }
 

@@ -15,7 +15,7 @@ fn wanted_mood() -> Mood {
     return Mood { daylight: playback.daylight(), ice, guides: 0.0 }
   }
 
-  if game.season.is_over() {
+  if game.phase == :finished {
     Mood { daylight: 1.0, water: 0.0, ice: 0.0, guides: 0.0 }
   } else {
     Mood {}
@@ -60,6 +60,15 @@ fn paint(canvas: HTMLCanvasElement, mud: HTMLCanvasElement, mood: Mood, seconds:
 data Drag { pointer: Int, from: Point, aim_before: Wind }
 
 var drag: Drag? = none
+
+live open_night = game.opened?.night
+
+// Each night has its own aim, so a drag that began on one mustn't go on to aim another.
+task drop_the_drag {
+  restart on @open_night
+
+  @drag = none
+}
 
 // A drag that's shorter than this is taken for a click.
 const shortest_drag = 3 * meter / 2

@@ -1,5 +1,5 @@
 import test_tabs { BrowserTab, css, open_blank_tab, wait }
-import ./pages { aim, brightness, color_on_pond, open_game, pixel_at, play, text_of }
+import ./pages { aim, brightness, color_on_pond, open_game, pixel_at, play, wind_shown }
 import ./paint/frame { Spot, spot_of }
 import ./rules/levels { numbered }
 import ./rules/puzzle { Puzzle }
@@ -11,8 +11,6 @@ fn point_at(tab: BrowserTab, x: F64, y: F64) {
   pixel = pixel_at(tab, Spot { x, y })
   tab.point_at(css("#pond"), pixel.x, pixel.y)
 }
-
-fn wind_shown(tab: BrowserTab) -> Text { text_of(tab, "output b") }
 
 test "a drag aims the wind along it, at 4 m for each unit of force, until it's let go" {
   tab = open_game()
@@ -57,6 +55,20 @@ test "a drag can't change a wind that's blowing" {
   tab.pointer_down()
   point_at(tab, 0.0, 20.0)
   expect wind_shown(tab) == "Toward E | Force 2"
+}
+
+test "a drag that began on an open night can't aim the next one" {
+  tab = open_game()
+  play(tab, [Wind { heading: :w, force: 5 }])
+  tab.press("down")
+  tab.press("1")
+  point_at(tab, 0.0, 0.0)
+  tab.pointer_down()
+  point_at(tab, 0.0, 20.0)
+  expect wind_shown(tab) == "Toward S | Force 5"
+  tab.press("escape")
+  point_at(tab, 0.0, each(0.5, 12.0))
+  expect wind_shown(tab) == "Toward W | Force 4"
 }
 
 test "the dial aims from its middle" {

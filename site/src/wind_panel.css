@@ -5,7 +5,9 @@
 output { display: grid; text-align: center; line-height: 1.25 }
 output small { color: var(--soft) }
 
-.blow { grid-column: 1 / -1; height: 44px; font-size: 1rem }
+.actions { grid-column: 1 / -1; display: flex; gap: 8px }
+.actions button { height: 44px }
+.blow { flex: 1; font-size: 1rem }
 
 .forecast { grid-column: 1 / -1; color: var(--soft); font-size: 0.85rem; line-height: 1.4 }
 .forecast b { color: #e6ebfb }

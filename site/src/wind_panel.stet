@@ -46,10 +46,15 @@ pub view WindPanel() {
         </button>
       </div>
     </div>
-    // This isn't disabled outright, so that it keeps the focus from one night to the next.
-    <button class="primary blow" aria-disabled={@is_locked} on.click={game.blow()}>
-      <Icon name={icons.wind}/>"Let it blow"
-    </button>
+    <div class="actions">
+      // This isn't disabled outright, so that it keeps the focus from one night to the next.
+      <button class="primary blow" aria-disabled={@is_locked} on.click={game.blow()}>
+        <Icon name={icons.wind}/>"Let it blow"
+      </button>
+      if game.opened is not none {
+        <button on.click={game.leave_night()}><Icon name={icons.x}/>"Leave it"</button>
+      }
+    </div>
     if game.phase == :aiming { <Forecast dawn={game.resting}/> }
   </section>
 }

@@ -40,6 +40,14 @@ pub fn Season.new(playa: Playa, winds: [Wind] = []) -> Season {
 pub fn Season.is_over(self) -> Bool { @mornings.size == nights }
 pub fn Season.winds(self) -> List<Wind> { @mornings.map(morning => morning.wind) }
 
+// The season as it stood before this night.
+pub fn Season.before(self, night: Int) -> Season {
+  require 0 <= night <= @mornings.size
+  claim result.playa == @playa and result.mornings == @mornings[..night]
+
+  Season { playa: @playa, mornings: @mornings[..night] }
+}
+
 // The stones as they lay after this many mornings.
 pub fn Season.stones_after(self, count: Int) -> [Stone] {
   if count == 0 { @playa.stones } else { @mornings[count - 1].stones }
