@@ -23,5 +23,6 @@ li b { display: flex; align-items: center; gap: 3px; font-size: 0.85rem; white-s
 svg { width: 14px; fill: none; stroke: var(--amber); stroke-width: 2; stroke-linecap: round }
 button { flex: 1 1 auto; height: 44px }
 
-p { flex-basis: 100%; min-height: 2.8em; color: #d5dcf2; line-height: 1.4 }
+footer { display: flex; flex-basis: 100%; flex-wrap: wrap; gap: 8px }
+p { flex: 99 1 240px; min-height: 2.8em; color: #d5dcf2; line-height: 1.4 }
 p.hint { color: var(--amber) }

@@ -27,7 +27,14 @@ pub view Logbook() {
     <button disabled={not game.has_hint} on.click={game.ask_for_hint()}>
       <Icon name={icons.lightbulb}/>"Hint"
     </button>
-    <p id="status" role="status" class.hint={game.hint is not none}>{@status}</p>
+    <footer>
+      <p id="status" role="status" class.hint={game.hint is not none}>{@status}</p>
+      if game.hint is some(:went_astray(night)) {
+        <button on.click={game.open_night(night)}>
+          <Icon name={icons.history}/>"Open night {night + 1}"
+        </button>
+      }
+    </footer>
   </section>
 }
 

@@ -154,3 +154,24 @@ test "a perfect game has no hint, but its nights do" {
   tab.click("Hint")
   expect tab.has_text(css(".hint"), "it blew toward the south.")
 }
+
+test "a hint's button opens the night that went astray, and mending it is saved at once" {
+  set_time_limit(120s)
+  tab = open_game(address: "/?pond=5")
+  play(tab, winds_of(astray))
+  expect text_of(tab, "#score") == "83% match"
+  tab.click("Hint")
+  expect tab.has_text(css(".hint"), "Night 2 went differently.")
+  tab.click("Open night 2")
+  expect tab.is_visible("Night 2 of 5") and wind_shown(tab) == "Toward SW | Force 3"
+  expect logged(tab) == astray
+  tab.click("Hint")
+  expect text_of(tab, ".hint") == "The ranger says: “That night it blew toward the southwest.”"
+  expect not tab.is_visible("Open night 2")
+  tab.click("Stronger")
+  tab.click("Let it blow")
+  wait(1s)
+  expect tab.is_visible("Morning 2 of 5")
+  tab.reload()
+  expect logged(tab) == mended and text_of(tab, "#score") == "100% match"
+}
