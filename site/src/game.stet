@@ -5,6 +5,7 @@ import ./open_night { OpenNight }
 import ./playback { Playback }
 import ./progress
 import ./rules/levels { Level, find_level }
+import ./rules/morning { Tick }
 import ./rules/puzzle { Hint, Mark, Puzzle, score_of }
 import ./rules/season { Season }
 import ./rules/wind { Wind, strongest }
@@ -72,13 +73,14 @@ pub live is_untouched = @season.mornings.is_empty() and @aim == first_aim
 pub live mornings_seen = @playback?.night else @opened?.night else @season.mornings.size
 
 // The morning that's about to begin, or the last one if there are no more.
-pub live resting = if @opened is some(opened) {
-  @season.dawn(opened.night, opened.aim)
-} else if @season.is_over() {
+pub live resting = if @season.is_over() and @opened is none {
   @season.mornings[@season.mornings.size - 1]
 } else {
-  @season.dawn(@season.mornings.size, @aim)
+  @season.dawn(@opened?.night else @season.mornings.size, @aim)
 }
+
+// The open night's morning, at the time on its clock.
+pub live on_the_clock = @opened?.shown(@season)
 
 pub fn address_of(pond: Level) -> Href { "?pond={pond.id}" }
 
@@ -160,6 +162,10 @@ pub fn leave_night() {
   if @opened is none { return }
   @opened = none
   @hint = none
+}
+
+pub fn set_clock(tick: Tick) {
+  if edit @opened is some(opened) { opened.set_clock(tick) }
 }
 
 pub fn set_aim(wind: Wind) {

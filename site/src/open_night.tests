@@ -1,19 +1,11 @@
-import test_tabs { BrowserTab, css, wait }
+import test_tabs { css, wait }
 import ./pages {
-  aim, color_on_pond, logged, open_game, play, saved_text, text_of, wind_shown, winds_of,
+  aim, color_on_pond, logged, open_game, play, saved_game, saved_text, text_of, wind_shown,
+  winds_of,
 }
 import ./paint/frame { Spot }
-import ./rules/wind_code
 
 with test_tabs
-
-// This is quicker than playing the winds.
-fn saved_game(pond: Int, winds: Str) -> BrowserTab {
-  tab = open_game(address: "/?pond={pond}")
-  code = wind_code.encode(winds_of(winds))
-  tab.store(:local, "sailing-stones", "\{\"ponds\":\{\"{pond}\":\{\"winds\":\"{code}\"}}}")
-  tab
-}
 
 fn night_button(number: Int) -> Text { css(".logbook li:nth-child({number}) button") }
 

@@ -5,6 +5,7 @@ import ./paint/sketch
 import ./rules/levels { numbered }
 import ./rules/puzzle { Puzzle }
 import ./rules/wind { Heading, Wind }
+import ./rules/wind_code
 
 // Frames are few, since each one has to be painted.
 pub fn open_game(address: Str = "/") -> BrowserTab {
@@ -24,6 +25,14 @@ pub fn winds_of(text: Str) -> List<Wind> {
       force: force?.to_int() else panic("no force"),
     }
   })
+}
+
+// This is quicker than playing the winds.
+pub fn saved_game(pond: Int, winds: Str) -> BrowserTab {
+  tab = open_game(address: "/?pond={pond}")
+  code = wind_code.encode(winds_of(winds))
+  tab.store(:local, "sailing-stones", "\{\"ponds\":\{\"{pond}\":\{\"winds\":\"{code}\"}}}")
+  tab
 }
 
 pub fn logged(tab: BrowserTab) -> Text { text_of(tab, ".logbook li b") }

@@ -1,5 +1,5 @@
 // Shows mornings that have already been worked out, by running their ticks again in real time.
-import ./paint/light { sunrise }
+import ./paint/light { daylight_at }
 import ./rules/morning { Morning }
 import ./rules/season { Season, as_of }
 import ./rules/wind { ticks_a_morning }
@@ -31,7 +31,7 @@ fn Playback.progress(self) -> F64 {
 // The morning runs up to one tick ahead of the picture, by this much of a tick.
 pub fn Playback.lead(self) -> F64 { F64(@morning.tick) - @progress() * F64(ticks_a_morning) }
 
-pub fn Playback.daylight(self) -> F64 { sunrise + (1.0 - sunrise) * @progress().powi(2) }
+pub fn Playback.daylight(self) -> F64 { daylight_at(@progress()) }
 pub fn Playback.is_melting(self) -> Bool { @seconds > drift_ends }
 
 // Returns false once the season's latest morning has been shown to its end.

@@ -3,11 +3,15 @@ import browser
 import icons { Icon }
 import ./game
 import ./paint/frame
+import ./paint/light { daylight_at }
 import ./paint/mood { Mood }
 import ./paint/scene { Scene, paint_scene }
 import ./rules/point { Point, meter }
 import ./rules/season { nights }
-import ./rules/wind { Wind, wind_along }
+import ./rules/wind { Wind, ticks_a_morning, wind_along }
+
+// The tick at which an open night's clock is holding its morning still.
+live held_tick = if game.opened is some(opened) and opened.tick > 0 { some(opened.tick) } else { none }
 
 fn wanted_mood() -> Mood {
   if game.playback is some(playback) {
@@ -15,7 +19,9 @@ fn wanted_mood() -> Mood {
     return Mood { daylight: playback.daylight(), ice, guides: 0.0 }
   }
 
-  if game.phase == :finished {
+  if @held_tick is some(tick) {
+    Mood { daylight: daylight_at(F64(tick) / F64(ticks_a_morning)) }
+  } else if game.phase == :finished {
     Mood { daylight: 1.0, water: 0.0, ice: 0.0, guides: 0.0 }
   } else {
     Mood {}
@@ -35,7 +41,8 @@ fn animate(canvas: HTMLCanvasElement) {
     last_frame = now
     game.pass_time(seconds)
     mood = mood.eased_toward(wanted_mood(), seconds)
-    if not Window.matches_media("(prefers-reduced-motion: reduce)") { clock += seconds }
+    is_still = @held_tick is not none or Window.matches_media("(prefers-reduced-motion: reduce)")
+    if not is_still { clock += seconds }
   }
 }
 
@@ -48,7 +55,7 @@ live strays = if game.phase == :finished {
 fn paint(canvas: HTMLCanvasElement, mud: HTMLCanvasElement, mood: Mood, seconds: F64) {
   paint_scene(canvas, mud, Scene {
     pond: game.season.playa.pond,
-    morning: game.playback?.morning else game.resting,
+    morning: game.playback?.morning else game.on_the_clock else game.resting,
     lead: game.playback?.lead() else 0.0,
     traced: if game.is_tracing { game.sketched_stones[..] } else { [] },
     strays: @strays,

@@ -1,5 +1,6 @@
 // The controls for tonight's wind.
 import icons { Icon }
+import ./clock_slider { ClockSlider }
 import ./compass { Compass }
 import ./game
 import ./rules/morning { Morning }
@@ -11,6 +12,7 @@ pub view WindPanel() {
   live is_locked = game.phase != :aiming
 
   <section class="panel wind" aria-label="Tonight's wind">
+    if game.opened is some(opened) { <ClockSlider tick={opened.tick}/> }
     <Compass/>
     <div class="steppers">
       <div class="stepper">

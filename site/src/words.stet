@@ -5,7 +5,7 @@ import ./rules/stone { Stone }
 import ./rules/wind { ticks_a_morning }
 
 // The ice drifts from 7:00 until noon.
-fn clock(tick: Tick) -> Text {
+pub fn clock(tick: Tick) -> Text {
   minutes = 7 * 60 + 5 * 60 * tick / ticks_a_morning
   "{minutes / 60}:{(minutes % 60).zero_pad(2)}"
 }

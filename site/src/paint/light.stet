@@ -1,5 +1,8 @@
 // The colors of the hour. Daylight runs from 0 at night, through sunrise, to 1 at noon.
-pub const sunrise = 0.4
+const sunrise = 0.4
+
+// `progress` is how far the morning's drift has got, from 0 to 1.
+pub fn daylight_at(progress: F64) -> F64 { sunrise + (1.0 - sunrise) * progress.powi(2) }
 
 pub type Rgb = (F64, F64, F64)
 pub data Shades { night: Rgb, dawn: Rgb, noon: Rgb }

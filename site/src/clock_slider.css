@@ -1,0 +1,4 @@
+.clock { grid-column: 1 / -1; display: flex; align-items: center; gap: 8px }
+
+time { flex: none; width: 2.7em; font-weight: 600; font-variant-numeric: tabular-nums; color: var(--amber) }
+input { flex: 1; min-width: 0; height: 40px; margin: 0; accent-color: var(--amber); touch-action: none }
