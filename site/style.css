@@ -10,7 +10,10 @@
   --line: #2a3357;
   --soft: #a3aed0;
   --amber: #f5bd74;
+  --clock-height: 0px;
 }
+
+:root:has(#clock) { --clock-height: 50px }
 
 :root, body { background: var(--night) }
 
@@ -59,14 +62,24 @@ dialog h2 { font-size: 1.5rem }
 /* A finger on the pond aims and can't scroll, so the pond never pushes the wind's controls out of
    the window. In a narrow one, the pond comes first, with the controls right under it. */
 @media (max-width: 860px) and (orientation: portrait) {
+  :root { --pond-height: min((100vw - 16px) * 92 / 114, 100dvh - 256px - var(--clock-height)) }
   main { display: flex; flex-direction: column; gap: 10px }
-  .stage { width: min(100%, (100dvh - 256px) * 114 / 92); margin-inline: auto }
+  .stage { width: min(100%, var(--pond-height) * 114 / 92); margin-inline: auto }
   .side-column { display: contents }
   .notebook { order: 1 }
+
+  /* While there's a clock to slide, the pond stays at the top and the rest scrolls under it. */
+  :root:has(#clock) { scroll-padding-top: var(--pond-height) }
+  main:has(#clock) .stage { position: sticky; top: 0; z-index: 1 }
 }
 
 /* In a short one, the controls are beside the pond, with the sketch under them. */
 @media (max-height: 620px) and (orientation: landscape) {
   .page { --stage: calc((100dvh - 84px) * 114 / 92) }
   .notebook { order: 1 }
+}
+
+/* The clock makes the controls taller, so they need that place in a few more windows. */
+@media (max-height: 670px) and (orientation: landscape) {
+  main:has(#clock) .notebook { order: 1 }
 }

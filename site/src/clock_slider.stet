@@ -4,6 +4,15 @@ import ./rules/morning { Tick }
 import ./rules/wind { ticks_a_morning }
 import ./words { clock }
 
+// On a phone the logbook is further down the page, so pressing a night has to lead back up.
+task bring_into_view {
+  restart on game.opened_night
+
+  if game.opened is none { return }
+  await next_draw()
+  Window.scroll_into_view("clock")
+}
+
 pub view ClockSlider(tick: Tick) {
   <div id="clock" class="clock">
     <time>{clock(tick)}</time>

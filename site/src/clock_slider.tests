@@ -1,4 +1,4 @@
-import test_tabs { BrowserTab, css, wait }
+import test_tabs { BrowserTab, css, open_blank_tab, wait }
 import ./open_night { OpenNight }
 import ./pages {
   aim, color_on_pond, open_game, play, saved_game, saved_text, text_of, wind_shown, winds_of,
@@ -14,10 +14,6 @@ with test_tabs
 
 const three_nights = "S 4 | SW 3 | W 3"
 const karen = 5
-
-fn season_of(winds: Str) -> Season {
-  Season(Puzzle(numbered[3].recipe).answer.playa, winds: winds_of(winds))
-}
 
 fn time_shown(tab: BrowserTab) -> Text { text_of(tab, "#clock time") }
 
@@ -38,7 +34,7 @@ fn has_an_arrow(tab: BrowserTab, at: Spot) -> Bool {
 }
 
 test "the clock has the morning that was played, whatever is being aimed" {
-  played = season_of(three_nights)
+  played = Season(Puzzle(numbered[3].recipe).answer.playa, winds: winds_of(three_nights))
   var opened = OpenNight.of(played, 0) else panic("night 1 was played")
   opened.set_aim(each(Wind { heading: :s, force: 4 }, Wind { heading: :n, force: 1 }))
   start = played.playa.stones
@@ -66,7 +62,7 @@ test "the pond follows the clock, a new aim returns it to 7:00, and the game is 
   tab.press("1")
   expect time_shown(tab) == "7:00" and tab.has_text(css("#status"), "split around Karen at 8:42")
 
-  start = spot_of(season_of(three_nights).playa.stones[karen].at)
+  start = spot_of(Puzzle(numbered[3].recipe).answer.playa.stones[karen].at)
   (south_4, south_5) = (start + Spot { y: 14.0 }, start + Spot { y: 19.0 })
   wait(2s)
   expect has_an_arrow(tab, south_4) and not has_an_arrow(tab, south_5)
@@ -99,8 +95,8 @@ fn colors_along(tab: BrowserTab, trails: [Point]) -> List<Text> {
 
 test "a morning is held still, and shows nothing of the later nights or of an unblown wind" {
   set_time_limit(120s)
-  stones = season_of(three_nights).stones().list()
-  trails = stones.flat_map(it => it.trail.chunks(30).map(part => part[0]))
+  played = Season(Puzzle(numbered[3].recipe).answer.playa, winds: winds_of(three_nights))
+  trails = played.stones().flat_map(it => it.trail.chunks(30).map(part => part[0]))
   tab = saved_game(4, "S 4")
   tab.press("1")
   set_clock(tab, 50)
@@ -160,4 +156,58 @@ test "a pointer or a finger slides the clock, and only a real change of aim puts
   expect time_shown(tab) == "9:30"
   tab.click("Turn left")
   expect time_shown(tab) == "7:00"
+}
+
+fn is_in_window(tab: BrowserTab, target: Str, height: Int) -> Bool {
+  box = tab.bounding_box(target)
+  -1.0 <= box.y and box.y + box.height <= F64(height) + 1.0
+}
+
+test "a window of any shape shows an open night's pond, clock and buttons together" {
+  set_time_limit(120s)
+  tab = saved_game(8, three_nights)
+  tab.press("1")
+  for width in [320, 390, 568, 667, 768, 860, 861, 932, 1366] {
+    for height in [320, 390, 568, 620, 621, 670, 671, 861, 1024] {
+      if max(width, height) < 568 { continue }
+      tab.resize(width, height)
+      expect tab.bounding_box(css("#pond")).width >= 200.0
+      expect not tab.overflows_horizontally(css("html, .wind"))
+      for part in [css("#pond"), "Clock", "Let it blow", "Leave it"] {
+        expect is_in_window(tab, part, height)
+      }
+    }
+  }
+}
+
+test "on a phone, the pond is in view whenever the clock is, however the page has scrolled" {
+  set_time_limit(120s)
+  (width, height) = each((320, 568), (390, 700), (568, 320), (844, 390))
+  tab = open_blank_tab()
+  tab.add_touch_screen()
+  tab.set_frame_rate(4)
+  tab.resize(width, height)
+  tab.visit("/?pond=5")
+  tab.store(:local, "sailing-stones", `{"ponds":{"5":{"winds":"1h1613172g"}}}`)
+  tab.scroll_by(css("#status"), 0.0, 150.0)
+  tab.tap(css(".logbook li:nth-child(2) button"))
+  expect not tab.overflows_horizontally(css("html, .wind, .logbook"))
+
+  // A finger can't land on a clock that's covered.
+  track = tab.bounding_box("Clock")
+  expect is_in_window(tab, "Clock", height) and is_in_window(tab, css("#pond"), height)
+  tab.finger_down("Clock", 8.0, 20.0)
+  tab.finger_move("Clock", track.width, -20.0)
+  tab.finger_up()
+  expect time_shown(tab) == "12:00" and tab.bounding_box("Clock") == track
+
+  for _ in 0..8 {
+    tab.scroll_by(css("#pond"), 0.0, 20.0)
+    pond = tab.bounding_box(css("#pond"))
+
+    // Beside the clock, no more than the sky can be lost.
+    if is_in_window(tab, "Clock", height) { expect pond.y > -0.15 * pond.height }
+  }
+
+  expect tab.bounding_box("Clock").y < track.y - 100.0
 }

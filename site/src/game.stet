@@ -20,6 +20,7 @@ pub var season = Season(@puzzle.answer.playa, winds: progress.winds_at(@level.id
 var next_aim = first_aim
 pub var opened: OpenNight? = none
 
+pub live opened_night = @opened?.night
 pub live aim = @opened?.aim else @next_aim
 
 // What the ranger said about the season as it stands, or as it stood on the open night.
@@ -70,13 +71,13 @@ pub live can_take_back = not @season.mornings.is_empty() and @opened is none
 pub live is_untouched = @season.mornings.is_empty() and @aim == first_aim
 
 // How many mornings come before the one that's being aimed or watched.
-pub live mornings_seen = @playback?.night else @opened?.night else @season.mornings.size
+pub live mornings_seen = @playback?.night else @opened_night else @season.mornings.size
 
 // The morning that's about to begin, or the last one if there are no more.
 pub live resting = if @season.is_over() and @opened is none {
   @season.mornings[@season.mornings.size - 1]
 } else {
-  @season.dawn(@opened?.night else @season.mornings.size, @aim)
+  @season.dawn(@opened_night else @season.mornings.size, @aim)
 }
 
 // The open night's morning, at the time on its clock.

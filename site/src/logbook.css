@@ -16,7 +16,7 @@ li {
 li:has(b) { border-style: solid }
 li[aria-current] { border: 1px solid var(--amber) }
 li.open { box-shadow: 0 0 0 2px var(--amber) }
-li button { display: grid; place-content: center; height: 100%; min-height: 0; padding: 0; border-radius: 9px; text-align: center; line-height: inherit }
+li button { display: grid; place-content: center; gap: 0; height: 100%; min-height: 0; padding: 0; border-radius: 9px; text-align: center; line-height: inherit }
 li small { color: var(--soft); font-size: 0.75rem }
 li b { display: flex; align-items: center; gap: 3px; font-size: 0.85rem; white-space: nowrap }
 

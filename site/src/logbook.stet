@@ -10,7 +10,7 @@ live status = if game.hint is some(hint) {
 } else if game.playback is some(playback) {
   "The sun is up, and the wind blows toward the {playback.morning.wind.heading.words}."
 } else if not game.season.mornings.is_empty() {
-  night = game.opened?.night else (game.season.mornings.size - 1)
+  night = game.opened_night else (game.season.mornings.size - 1)
   "Morning {night + 1}: {report(game.season.stones_after(night), game.season.mornings[night])}"
 } else {
   "You have five winds to make the trails in the ranger's sketch. Point the arrows along the first stretch of the lines, and let it blow."
@@ -41,7 +41,7 @@ pub view Logbook() {
 view Night(night: Int) {
   <li
     aria-current={if night == game.mornings_seen { "step" }}
-    class.open={night == game.opened?.night}
+    class.open={night == game.opened_night}
   >
     if game.season.mornings.get(night)?.wind is some(wind) {
       <button class="plain" on.click={game.open_night(night)}>

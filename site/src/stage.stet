@@ -11,7 +11,11 @@ import ./rules/season { nights }
 import ./rules/wind { Wind, ticks_a_morning, wind_along }
 
 // The tick at which an open night's clock is holding its morning still.
-live held_tick = if game.opened is some(opened) and opened.tick > 0 { some(opened.tick) } else { none }
+live held_tick = if game.opened is some(opened) and opened.tick > 0 {
+  some(opened.tick)
+} else {
+  none
+}
 
 fn wanted_mood() -> Mood {
   if game.playback is some(playback) {
@@ -68,11 +72,9 @@ data Drag { pointer: Int, from: Point, aim_before: Wind }
 
 var drag: Drag? = none
 
-live open_night = game.opened?.night
-
 // Each night has its own aim, so a drag that began on one mustn't go on to aim another.
 task drop_the_drag {
-  restart on @open_night
+  restart on game.opened_night
 
   @drag = none
 }
