@@ -71,6 +71,24 @@ pub fn score_of(marks: [Mark]) -> Percent {
   overall(marks.map(mark => mark.likeness)).percent()
 }
 
+// Only a game of five nights has a score.
+pub fn Puzzle.score(self, winds: [Wind]) -> Percent? {
+  claim (result is none) == (winds.size != 5)
+
+  if winds.size != nights { return none }
+  score_of(@marks(Season(@answer.playa, winds: winds).stones()))
+}
+
+// The score that's kept with some winds is the one in the verdict, however the game was reached.
+pub proof fn winds_settle_a_score(puzzle: Puzzle, season: Season) {
+  require season.playa == puzzle.answer.playa and season.is_over()
+  claim if puzzle.score(season.winds()) returns score and puzzle.marks(season.stones()) returns marks {
+    score == score_of(marks)
+  }
+
+  winds_settle_a_season(season, Season(puzzle.answer.playa, winds: season.winds()))
+}
+
 // Whoever blows the winds that made a sketch scores 100%.
 pub proof fn can_be_matched(puzzle: Puzzle, season: Season) {
   require season.playa == puzzle.answer.playa and season.winds() == puzzle.answer.winds()
