@@ -13,6 +13,10 @@ It's written in Stet, whose pages are experimental, and it has been tried only i
     stet prove
     stet release        # writes the site to site/dist
 
+## A question for the owner
+
+**Is the 38% in case 4 of "Go back to any night" a slip?** On pond 5, E 4, SW 4, SSE 3, W 3 and S 6 score 32%, as they did before that ticket. They score 38% with WSW 3 on night 4. The page gives 32%, since changing a night alters no other wind, and old saves keep their meaning.
+
 ## Going back to a night
 
 - **Opening it.** Press a played night in the logbook, or its key from 1 to 5, even after the verdict or during a playback, which ends. The pond shows that night's ice and the stones as the earlier mornings left them, and the aim becomes its wind. "Leave it" or Escape brings back the verdict, or the next unplayed night with the aim that it had.

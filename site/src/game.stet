@@ -26,8 +26,10 @@ pub live aim = @opened?.aim else @next_aim
 // What the ranger said about the season as it stands, or as it stood on the open night.
 pub var hint: Hint? = none
 
-// The winds of a game that has just been started over.
-var discarded: List<Wind>? = none
+// A game that has just been replaced at one press, and what the offer to undo that says.
+data Discarded { winds: List<Wind>, notice: Text }
+
+var discarded: Discarded? = none
 
 // Whether the sketch is laid over the pond.
 pub var is_tracing = true
@@ -123,25 +125,38 @@ task follow_other_tabs {
 }
 
 pub fn start_over() {
-  winds = @season.winds()
-  @season = Season(@puzzle.answer.playa)
   @next_aim = first_aim
+  replace_game([], "You've started over.")
+}
+
+live best_winds = progress.best_winds_at(@level.id, @puzzle)
+
+pub live offers_best = @playback is none and @opened is none and @best_winds is some(winds) and winds != @season.winds()
+
+pub fn go_back_to_best() {
+  if @offers_best and @best_winds is some(winds) { replace_game(winds, "You're back at your best.") }
+}
+
+fn replace_game(winds: [Wind], notice: Str) {
+  before = @season.winds()
+  @season = Season(@puzzle.answer.playa, winds: winds)
   save_change()
-  @discarded = winds
+  @discarded = Discarded { winds: before, notice }
 }
 
 task offer_to_undo {
-  run while @discarded is not none
+  restart on @discarded
 
-  if await toasts.show_with_button("You've started over.", "Undo") and @discarded is some(winds) {
-    @season = Season(@puzzle.answer.playa, winds: winds)
+  notice = @discarded?.notice else return
+  if await toasts.show_with_button(notice, "Undo") and @discarded is some(game) {
+    @season = Season(@puzzle.answer.playa, winds: game.winds)
     save_change()
   }
 }
 
 fn save_change() {
   forget_the_moment()
-  progress.record(@level.id, @season.winds(), @score)
+  progress.record(@level.id, @puzzle, @season.winds())
 }
 
 // The playback, the open night, the hint and the offer to undo are all about a season that has just
@@ -202,7 +217,7 @@ pub fn ask_for_hint() {
 
 pub fn replay() {
   if @phase != :finished { return }
-  forget_the_moment()
+  @hint = none
   @playback = Playback(@season, 0)
 }
 

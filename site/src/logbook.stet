@@ -34,6 +34,9 @@ pub view Logbook() {
           <Icon name={icons.history}/>"Open night {night + 1}"
         </button>
       }
+      if game.offers_best {
+        <button on.click={game.go_back_to_best()}><Icon name={icons.trophy}/>"Back to my best"</button>
+      }
     </footer>
   </section>
 }

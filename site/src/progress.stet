@@ -1,13 +1,32 @@
-// What's kept in the browser: each pond's game so far, and its best match.
+// What's kept in the browser: each pond's game so far, and its best match with its winds.
 import json { Json }
 import storage
+import ./rules/best { Best }
 import ./rules/levels { Level, numbered }
 import ./rules/likeness { Percent, stars }
+import ./rules/puzzle { Puzzle }
 import ./rules/wind { Wind }
 import ./rules/wind_code
 
-data Visit { winds: Text = "", best: Percent? = none }
+data Visit { winds: Text = "", best: Percent? = none, best_winds: Text? = none }
 Visit is Json
+
+fn Visit.best_match(self, puzzle: Puzzle) -> Best {
+  Best(puzzle, @best, wind_code.decode(@best_winds else ""))
+}
+
+fn Visit.record(edit self, puzzle: Puzzle, winds: [Wind]) {
+  claim if old @best is some(before) { @best is some(now) and now >= before }
+
+  var best = @best_match(puzzle)
+
+  // The first version kept no winds with a best, but the game that it left may have them.
+  if best.winds is none { best.count(puzzle, wind_code.decode(@winds) else []) }
+  best.count(puzzle, winds)
+  @winds = wind_code.encode(winds)
+  @best = best.score
+  @best_winds = best.winds.map(kept => wind_code.encode(kept))
+}
 
 data Progress { ponds: Map<Text, Visit> = Map() }
 Progress is Json
@@ -23,15 +42,14 @@ pub fn winds_at(pond: Str) -> List<Wind>? {
 
 pub fn best_at(pond: Str) -> Percent? { @saved.value.ponds.get(pond)?.best }
 
+pub fn best_winds_at(pond: Str, puzzle: Puzzle) -> List<Wind>? {
+  (try @saved.value.ponds.get(pond)).best_match(puzzle).winds
+}
+
 pub fn first_without_a_star() -> Level {
   numbered.first_where(level => stars(best_at(level.id) else 0) == 0) else numbered[0]
 }
 
-pub fn record(pond: Str, winds: [Wind], score: Percent?) {
-  code = wind_code.encode(winds)
-  @saved.change(progress => {
-    edit visit = progress.ponds.get_or_insert(pond, Visit {})
-    visit.winds = code
-    if score is some(percent) { visit.best = max(percent, visit.best else 0) }
-  })
+pub fn record(pond: Str, puzzle: Puzzle, winds: [Wind]) {
+  @saved.change(progress => progress.ponds.get_or_insert(pond, Visit {}).record(puzzle, winds))
 }

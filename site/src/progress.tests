@@ -1,6 +1,6 @@
 import random
-import test_tabs { css }
-import ./pages { answer_to, open_game, play, text_of }
+import test_tabs { BrowserTab, css, wait }
+import ./pages { answer_to, logged, open_game, play, saved_text, text_of, winds_of }
 import ./rules/wind { Wind }
 
 with test_tabs
@@ -176,4 +176,156 @@ test "a challenge keeps a game of its own, apart from its pond's" {
   expect text_of(tab, "li b") == "W 5"
   tab.visit("/?pond=1.1g272c0h11")
   expect text_of(tab, "li b") == "E 4 | NNW 5"
+}
+
+const back = "Back to my best"
+
+fn change(tab: BrowserTab, night: Int, wind: Str) {
+  tab.press("{night}")
+  play(tab, winds_of(wind))
+}
+
+fn best_in_ponds(tab: BrowserTab) -> Text {
+  tab.click("Ponds")
+  best = text_of(tab, ".best small")
+  tab.press("escape")
+  best
+}
+
+test "the best match comes back after a worse one and a reload, and that can be undone" {
+  set_time_limit(120s)
+  tab = open_game(address: "/?pond=5")
+  play(tab, winds_of("ESE 4 | SW 4 | SSE 3 | W 3 | S 6"))
+  expect text_of(tab, "#score") == "86% match" and not tab.is_visible(back)
+
+  // The ticket has 38% here, which is what these winds make with WSW 3 on night 4.
+  change(tab, 1, "E 4")
+  expect text_of(tab, "#score") == "32% match"
+  tab.reload()
+  expect best_in_ponds(tab) == "86%"
+  expect saved_text(tab)
+    == `{"ponds":{"5":{"winds":"1g1m13182g","best":86,"best_winds":"1h1m13182g"}}}`
+  tab.click(back)
+  expect logged(tab) == "ESE 4 | SW 4 | SSE 3 | W 3 | S 6" and text_of(tab, "#score") == "86% match"
+  expect not tab.is_visible(back)
+  tab.click("Undo")
+  expect logged(tab) == "E 4 | SW 4 | SSE 3 | W 3 | S 6" and text_of(tab, "#score") == "32% match"
+  change(tab, 4, "WSW 3")
+  expect text_of(tab, "#score") == "38% match"
+  tab.click("Start over")
+  expect tab.is_visible(back)
+}
+
+test "a tie keeps the earlier winds, and a better match takes their place" {
+  set_time_limit(120s)
+  tab = open_game()
+  play(tab, winds_of("W 5 | NNW 3 | WSW 3 | NNW 3 | NW 5"))
+  expect text_of(tab, "#score") == "85% match"
+  change(tab, 5, "NNW 6")
+  expect text_of(tab, "#score") == "85% match"
+  tab.click(back)
+  expect logged(tab) == "W 5 | NNW 3 | WSW 3 | NNW 3 | NW 5"
+  change(tab, 5, "W 5")
+  expect text_of(tab, "#score") == "99% match" and not tab.is_visible(back)
+}
+
+test "an old best takes the winds of the game that was saved with it, if they make it" {
+  set_time_limit(120s)
+  tab = open_game()
+  best = each(86, 99)
+  tab.store(:local, "sailing-stones", `{"ponds":{"5":{"winds":"1h1m13182g","best":` + "{best}}}}")
+  tab.visit("/?pond=5")
+  expect text_of(tab, "#score") == "86% match" and not tab.is_visible(back)
+  tab.click("Take back")
+  expect tab.is_visible(back) == (best == 86) and best_in_ponds(tab) == "{best}%"
+  if best == 86 {
+    tab.click(back)
+    expect logged(tab).ends_with("S 6") and text_of(tab, "#score") == "86% match"
+  }
+}
+
+test "an old best goes to the game that was saved with it, and not to a later tie" {
+  tab = open_game()
+  tab.store(:local, "sailing-stones", `{"ponds":{"1":{"winds":"241b171b26","best":85}}}`)
+  change(tab, 5, "NNW 6")
+  tab.click(back)
+  expect logged(tab).ends_with("| NW 5")
+}
+
+test "winds that don't make the best score aren't offered, and the next game that does is" {
+  set_time_limit(120s)
+  tab = open_game()
+  damaged = each("zz", "241b", "241b171b00")
+  tab.store(
+    :local,
+    "sailing-stones",
+    `{"ponds":{"1":{"winds":"241b171b","best":85,"best_winds":"` + damaged + `"}}}`,
+  )
+  expect tab.is_visible("Night 5 of 5") and not tab.is_visible(back)
+  play(tab, winds_of("NNW 6"))
+  tab.click("Take back")
+  tab.click(back)
+  expect text_of(tab, "#score") == "85% match"
+}
+
+const below_its_best = `{"ponds":{"1":{"winds":"241b171b2n","best":99,"best_winds":"241b171b24"}}}`
+
+test "the best isn't offered during a playback or on an open night, and neither ends an Undo" {
+  set_time_limit(120s)
+  tab = open_game()
+  tab.store(:local, "sailing-stones", below_its_best)
+  look = each("Watch again", "Night 2 NNW 3")
+  tab.click(look)
+  expect not tab.is_visible(back)
+  tab.click(if tab.is_visible("Skip") { "Skip" } else { "Leave it" })
+  tab.click(back)
+  tab.click(look)
+  tab.click("Undo")
+  expect text_of(tab, "#score") == "85% match"
+}
+
+test "Undo is for the latest of starting over and going back to the best" {
+  set_time_limit(120s)
+  tab = open_game()
+  tab.store(:local, "sailing-stones", below_its_best)
+  tab.click("Start over")
+  wait(each(1s, 12s))
+  tab.click(back)
+  wait(9s)
+  expect tab.is_visible("You're back at your best.") and not tab.is_visible("You've started over.")
+  tab.click("Undo")
+  expect tab.is_visible("Night 1 of 5") and logged(tab) == ""
+}
+
+test "a double click on the way back to the best does nothing more" {
+  tab = open_game()
+  tab.store(:local, "sailing-stones", below_its_best)
+  tab.double_click(back)
+  expect text_of(tab, "#score") == "99% match" and tab.is_visible("Undo")
+}
+
+test "a challenge has a best of its own, scored against its own sketch" {
+  set_time_limit(120s)
+  tab = open_game(address: "/?pond=1.241b171b2n")
+  play(tab, winds_of("W 5 | NNW 3 | WSW 3 | NNW 3 | NNW 6"))
+  change(tab, 5, "W 5")
+  tab.visit("/?pond=1")
+  expect not tab.is_visible(back)
+  tab.back()
+  tab.click(back)
+  expect text_of(tab, "#score") == "100% match" and logged(tab).ends_with("NNW 6")
+}
+
+test "a best that couldn't be saved still doesn't fall" {
+  set_time_limit(120s)
+  tab = open_game()
+  tab.store(:local, "sailing-stones", `{"ponds":{"1":{"winds":"241b171b"}}}`)
+  tab.set_storage_full(true)
+  play(tab, winds_of("W 5"))
+  change(tab, 5, "NNW 6")
+  expect best_in_ponds(tab) == "99%"
+  tab.set_storage_full(false)
+  tab.click(back)
+  tab.reload()
+  expect text_of(tab, "#score") == "99% match"
 }
