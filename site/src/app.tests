@@ -80,6 +80,14 @@ test "the game doesn't hear keys while the help is open" {
   expect tab.count(css("dialog")) == 0 and tab.is_visible("Night 1 of 5")
 }
 
+test "the help explains going back, and lists its keys" {
+  tab = open_game()
+  tab.click("How to play")
+  for words in ["“Leave it”", "returns it to 7:00", "“Back to my best”", "Open night 5"] {
+    expect tab.has_text(css("dialog"), words)
+  }
+}
+
 test "a phone shows the pond and its controls together, with nothing off the side" {
   set_time_limit(120s)
   tab = open_game(address: "/?pond=8")

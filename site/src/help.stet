@@ -43,6 +43,23 @@ pub view Help(on.close) {
         "Your score is the share of both sets of lines that lies within 1.5 m of the other. Only the "
         "sketched stones count. You get a star at 55%, two at 80% and three at 100%."
       </dd>
+      <dt>"Go back"</dt>
+      <dd>
+        "Press a played night in the logbook, or its key from 1 to 5, to open it. “Let it blow” then "
+        "replaces its wind, and the later nights keep theirs. A hint there goes by the earlier "
+        "nights, and “Take back” has to wait. “Leave it”, Escape or a reload closes it unchanged, "
+        "and so does going to another pond or changing the game in another tab."
+      </dd>
+      <dt>"Clock"</dt>
+      <dd>
+        "Slide an open night's clock to see the morning that you played, at any time from 7:00 to "
+        "12:00. It never previews a new wind, so changing the aim returns it to 7:00."
+      </dd>
+      <dt>"Best"</dt>
+      <dd>
+        "Each pond keeps the winds of your best match, and a tie keeps the earlier ones. “Back to "
+        "my best” restores them, and you can undo that."
+      </dd>
     </dl>
     <div class="wide-only"><shortcuts.Sheet commands={keys.commands}/></div>
   </Dialog>
