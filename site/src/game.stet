@@ -45,7 +45,9 @@ tested claim if @playback is some(playback) {
   @season.mornings.get(playback.night)?.wind == playback.morning.wind
 }
 
-tested claim if @opened is some(opened) { opened.night < @season.mornings.size and @playback is none }
+tested claim if @opened is some(opened) {
+  opened.night < @season.mornings.size and @playback is none
+}
 
 pub type Phase = aiming | watching | finished
 
@@ -131,10 +133,13 @@ pub fn start_over() {
 
 live best_winds = progress.best_winds_at(@level.id, @puzzle)
 
-pub live offers_best = @playback is none and @opened is none and @best_winds is some(winds) and winds != @season.winds()
+pub live offers_best =
+  @playback is none and @opened is none and @best_winds is some(winds) and winds != @season.winds()
 
 pub fn go_back_to_best() {
-  if @offers_best and @best_winds is some(winds) { replace_game(winds, "You're back at your best.") }
+  if @offers_best and @best_winds is some(winds) {
+    replace_game(winds, "You're back at your best.")
+  }
 }
 
 fn replace_game(winds: [Wind], notice: Str) {
