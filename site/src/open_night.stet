@@ -32,6 +32,8 @@ pub fn OpenNight.set_clock(edit self, tick: Tick) {
 }
 
 pub fn OpenNight.shown(self, season: Season) -> Morning {
+  require 0 <= @night < season.mornings.size
+
   // After 7:00 it's the morning that really happened, whatever is being aimed.
   claim if @tick > 0 {
     as_of(season.playa, season.mornings, @night, @tick) == some(result)

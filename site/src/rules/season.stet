@@ -105,10 +105,14 @@ pub fn Season.change(edit self, night: Int, wind: Wind) {
   claim @winds() == (old @winds()).with_item_at(night, wind)
   claim @playa == old @playa and @mornings.starts_with((old @mornings)[..night])
 
-  later = @winds()[night + 1..].list()
+  var winds = @winds()
+  winds[night] = wind
   @mornings.truncate(night)
-  @blow(wind)
-  for kept in later { @blow(kept) }
+  for next in night..winds.size {
+    invariant @winds() == winds[..next]
+
+    @blow(winds[next])
+  }
 }
 
 // The brief's first rule, for any tick of any night.
