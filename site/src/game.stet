@@ -4,6 +4,7 @@ import widgets/toasts
 import ./open_night { OpenNight }
 import ./playback { Playback }
 import ./progress
+import ./rules/best { Best }
 import ./rules/levels { Level, find_level }
 import ./rules/morning { Tick }
 import ./rules/puzzle { Hint, Mark, Puzzle, score_of }
@@ -131,7 +132,9 @@ pub fn start_over() {
   replace_game([], "You've started over.")
 }
 
-live best_winds = progress.best_winds_at(@level.id, @puzzle)
+// This is a step of its own so that the winds are checked when the best changes, and not at each move.
+live saved_best = (progress.best_at(@level.id), progress.best_winds_at(@level.id))
+live best_winds = Best(@puzzle, @saved_best.0, @saved_best.1).winds
 
 pub live offers_best =
   @playback is none and @opened is none and @best_winds is some(winds) and winds != @season.winds()
