@@ -132,7 +132,7 @@ pub fn start_over() {
   replace_game([], "You've started over.")
 }
 
-// This is a step of its own so that the winds are checked when the best changes, and not at each move.
+// This is a step of its own, so that the winds are checked only when the best changes.
 live saved_best = (progress.best_at(@level.id), progress.best_winds_at(@level.id))
 live best_winds = Best(@puzzle, @saved_best.0, @saved_best.1).winds
 

@@ -81,6 +81,17 @@ test "the dial aims from its middle" {
   expect tab.attribute(css(".needle"), "transform") == "rotate(180)"
 }
 
+test "a hold on the dial ends with its open night too" {
+  tab = open_game()
+  play(tab, [Wind { heading: :w, force: 5 }])
+  tab.press("1")
+  tab.point_at(css("#compass"), 0.0, 28.0)
+  tab.pointer_down()
+  tab.press("escape")
+  tab.point_at(css("#compass"), 0.0, 30.0)
+  expect wind_shown(tab) == "Toward W | Force 5"
+}
+
 test "a stone's arrow ends where the morning then leaves the stone" {
   tab = open_game()
   tab.click("Trace")

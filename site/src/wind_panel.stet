@@ -13,7 +13,7 @@ pub view WindPanel() {
 
   <section class="panel wind" aria-label="Tonight's wind">
     if game.opened is some(opened) { <ClockSlider tick={opened.tick}/> }
-    <Compass/>
+    <Compass key={game.opened_night}/>
     <div class="steppers">
       <div class="stepper">
         <button class="icon" aria-label="Turn left" disabled={@is_locked} on.click={game.turn(-1)}>
