@@ -2,9 +2,9 @@
 
 A puzzle in a web page. On some dry lake beds, thin ice driven by a light wind shoves stones across the mud. A ranger has sketched the trails of five such mornings, and you have five nights to make the same ones.
 
-Each night, drag on the pond (or use the dial, its buttons or the arrow keys) to set one wind, and let it blow. At sunrise the ice drifts, pushing its stones, running aground and splitting around boulders. After the fifth morning the pond dries, and your trails are scored against the sketch. You can take back a night or ask for a hint at no cost, and "Start over" offers an Undo for ten seconds.
+Each night, drag on the pond (or use the dial, its buttons or the arrow keys) to set one wind, and let it blow. At sunrise the ice drifts, pushing its stones, running aground and splitting around boulders. After the fifth morning the pond dries, and your trails are scored against the sketch. You can go back to any night, take back the last or ask for a hint at no cost, and "Start over" offers an Undo for ten seconds.
 
-There are eight ponds that add one idea at a time, a pond of the day, and wild ponds made from a random seed. "Challenge a friend" gives a link whose sketch is your own trails. Games and best scores are kept in the browser.
+There are eight ponds that add one idea at a time, a pond of the day, and wild ponds made from a random seed. "Challenge a friend" gives a link whose sketch is your own trails. Games and best matches are kept in the browser.
 
 It's written in Stet, whose pages are experimental, and it has been tried only in Chromium. It needs Node 22.15 or later.
 
@@ -25,7 +25,8 @@ It's written in Stet, whose pages are experimental, and it has been tried only i
 - **On an open night,** a hint is what it would be with only the earlier nights played, and "Take back" is disabled. A hint that faults a night has a button that opens it.
 - **An open night isn't saved.** A reload, another pond, or another tab's change to this game closes it.
 - **The best match.** Each pond, and each challenge, keeps the winds of its best score, and a tie keeps the earlier ones. "Back to my best" restores them, and offers an Undo. It's there whenever they differ from the game's, except during a playback or on an open night.
-- **A best that was saved without winds** keeps its score. It takes the winds of the first finished game that equals or beats it, counting the one already saved.
+- **A best that was saved without winds** keeps its score. It takes the winds of the first finished game that equals or beats it, counting the one already saved. Saved winds that don't make their score count as none.
+- **The offer to undo** outlasts opening a night or watching again, and goes with the next change to the game.
 
 ## Its limits
 
@@ -48,6 +49,9 @@ These are proved for every pond, wind and layout of stones, in each call that re
 - **A sheet splits at the stone where the load most exceeds its strength.** The crack runs through that stone, which is let go. Each of the sheet's other stones goes with the piece on its own side, unless the crack has left no ice there within 10 cm of it, and then it's let go too. The other sheets are untouched. The ice loses a hundredth of its strength at dawn in each tick, rounded in its favor. It never drags a stone whose load is over its strength, and every morning comes to an end.
 - **Each stone is held by at most one sheet.** A stone has room for only one holder, which is always a sheet that exists. A sheet never catches a stone that another holds.
 - **The score is 100% just when each sketched stone's trail and its own line stay within 1.5 m of each other,** measured between the ends of their steps. The winds that made a sketch always score 100%.
+- **Changing a night alters no earlier morning and no other wind.** The result is the very season that its winds make when blown in order from night 1.
+- **The clock shows only moments that really happened.** After 7:00 it gives the played morning at that tick, whatever the aim. At 7:00 it gives the ice and the stones as that morning found them. Moving it leaves the aim alone.
+- **Recording a game never lowers a best score, and the winds kept with a best make that score.** A finished game becomes the best just when it's the first, beats it, or equals one that has no winds. Winds that come from a save are checked by playing them, before they're offered. Writing them to the save is only tested.
 
 The proofs stop at some geometry that's only tested:
 
@@ -58,11 +62,12 @@ The proofs stop at some geometry that's only tested:
 These are only tested too:
 
 - **That saved games and links keep their meaning.** site/src/rules/pins.tests has fingerprints, to the millimeter, of the eight ponds and their sketches, of some wild, daily and challenge ponds, and of the trails that each of the 96 winds leaves on two ponds. A change that alters only rare games could get past them. A page test opens a game as the first version saved it.
-- **That the page hands the rules the right things.** Two `tested claim`s in game.stet are checked after each event of the page tests: the player is on the sketch's pond, and the playback is of one of the player's own winds.
-- **That the page doesn't lose a game.** Tests play one pond in two tabs, press each button of a finished game, and fill or damage the storage. If a save can't be read at all, the page starts afresh, with no games or best scores.
+- **That the page hands the rules the right things.** Three `tested claim`s in game.stet are checked after each event of the page tests: the player is on the sketch's pond, the playback is of one of the player's own winds, and an open night is one that was played, with no playback running.
+- **That opening a night or moving its clock leaves the game and its save alone,** and that an old best takes the winds of the game that was saved with it. Tests also compare drawn moves in two tabs with a plain list of winds.
+- **That the page doesn't lose a game.** Tests play one pond in two tabs, press each button of a finished game, and fill or damage the storage. If a save can't be read at all, the page starts afresh, with no games or best scores. A move in a tab that still runs the first version keeps every best score, but drops their winds.
 - Which stones are sketched, scores below 100%, that a playback runs to its end, which night a hint faults, forecasts, the log of groundings, how ponds are made, and all that the page draws and says. The page tests read back its figures, and sample pixels of both canvases. Tests count a morning's sounds and see that a hidden tab makes none, but nobody has listened to them.
 
-None of these rules depends on a check at run time. Sums and indexes that aren't proved safe are guarded, and it isn't proved that no guard can fail.
+Apart from that check on a saved best's winds, none of these rules depends on a check at run time. Sums and indexes that aren't proved safe are guarded, and it isn't proved that no guard can fail.
 
 ## What the brief left open
 
@@ -75,7 +80,7 @@ None of these rules depends on a check at run time. Sums and indexes that aren't
 
 ## The code
 
-- site/src/rules/ has no vars or views. morning.stet is the heart of it, and has most of the claims. laws.stet defines their terms, and season.stet carries them over to whole games. It's all in whole millimeters, so a link draws the same trails on any device. Saved games and links hold only winds, so a change to the rules or to how ponds are made would change what they mean.
+- site/src/rules/ has no vars or views. morning.stet is the heart of it, and has most of the claims. laws.stet defines their terms, season.stet carries them over to whole games, and best.stet says which game is the best. It's all in whole millimeters, so a link draws the same trails on any device. Saved games and links hold only winds, so a change to the rules or to how ponds are made would change what they mean.
 - site/src/paint/ draws on the canvases.
 - site/src/game.stet has the state, and the other files there are the page's parts.
 
@@ -84,4 +89,5 @@ The page uses Stet's look, icons, dialogs, toasts and shortcuts. It leaves out t
 - extra/data_table, since the marks are a row of badges with nothing to sort or filter.
 - extra/zoomable and extra/gestures, since the whole pond is always in view, and a drag aims the wind.
 - extra/undo, since a season is already a list of its mornings, and taking one back removes the last.
+- widgets/range_slider, which has two thumbs. The clock has one, so it's the browser's own slider.
 - Tooltips, since the forecast and the help put the same facts where a finger can reach them.
