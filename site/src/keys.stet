@@ -2,7 +2,17 @@
 import widgets/shortcuts { Command }
 import ./game
 
-pub type Action = turn_left | turn_right | stronger | weaker | blow | take_back | hint | trace | open(night: Int) | leave
+pub type Action =
+  | turn_left
+  | turn_right
+  | stronger
+  | weaker
+  | blow
+  | take_back
+  | hint
+  | trace
+  | open(night: Int)
+  | leave
 
 pub const commands: List<Command<Action>> = [
   Command { id: :turn_left, label: "Turn the wind left", keys: "left" },

@@ -35,7 +35,9 @@ pub view Logbook() {
         </button>
       }
       if game.offers_best {
-        <button on.click={game.go_back_to_best()}><Icon name={icons.trophy}/>"Back to my best"</button>
+        <button on.click={game.go_back_to_best()}>
+          <Icon name={icons.trophy}/>"Back to my best"
+        </button>
       }
     </footer>
   </section>

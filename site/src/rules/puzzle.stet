@@ -82,7 +82,8 @@ pub fn Puzzle.score(self, winds: [Wind]) -> Percent? {
 // The score that's kept with some winds is the one in the verdict, however the game was reached.
 pub proof fn winds_settle_a_score(puzzle: Puzzle, season: Season) {
   require season.playa == puzzle.answer.playa and season.is_over()
-  claim if puzzle.score(season.winds()) returns score and puzzle.marks(season.stones()) returns marks {
+  claim if puzzle.score(season.winds()) returns score
+      and puzzle.marks(season.stones()) returns marks {
     score == score_of(marks)
   }
 
