@@ -4,7 +4,7 @@ A puzzle in a web page. On some dry lake beds, thin ice driven by a light wind s
 
 Each night, drag on the pond (or use the dial, its buttons or the arrow keys) to set one wind, and let it blow. At sunrise the ice drifts, pushing its stones, running aground and splitting around boulders. After the fifth morning the pond dries, and your trails are scored against the sketch. You can go back to any night, take back the last or ask for a hint at no cost, and "Start over" offers an Undo for ten seconds.
 
-There are eight ponds that add one idea at a time, a pond of the day, and wild ponds made from a random seed. "Challenge a friend" gives a link whose sketch is your own trails. Games and best matches are kept in the browser.
+There are eight ponds that add one idea at a time, a pond of the day, and wild ponds made from a random seed. "Challenge a friend" gives a link whose sketch is your own trails. Games and best matches are kept in the browser, and "Link to this game" carries one to another device.
 
 It's written in Stet, whose pages are experimental, and it has been tried only in Chromium. It needs Node 22.15 or later.
 
@@ -13,9 +13,13 @@ It's written in Stet, whose pages are experimental, and it has been tried only i
     stet prove
     stet release        # writes the site to site/dist
 
-## A question for the owner
+## Carrying a game to another device
 
-**Is the 38% in case 4 of "Go back to any night" a slip?** On pond 5, E 4, SW 4, SSE 3, W 3 and S 6 score 32%, as they did before that ticket. They score 38% with WSW 3 on night 4. The page gives 32%, since changing a night alters no other wind, and old saves keep their meaning.
+- **Making a link.** "Link to this game", in "Ponds", copies and shows the pond's address, then `&game=` and the played winds, then `&best=` and the best match's winds, if it has any. Winds are written as in a save. Making a link changes nothing.
+- **Opening it** gives that pond the link's nights and best match, in place of this browser's, and changes no other pond. Nothing plays back, and a finished game counts toward the best as usual. It's saved at once, and the address becomes the pond's plain one, so a reload or Back doesn't bring the link in again.
+- **A higher best stays.** The ticket has a link replace the best match, and Undo put the pond back as it was. But a best score must never fall, so that rule wins where they clash. This browser keeps its best if the link's is lower or missing, and Undo keeps a higher best that the link brought. On a tie, the link's winds replace this browser's, and Undo brings those back.
+- **Undo** is offered for ten seconds, with "Your game has been carried over.", if this browser had played nights there and the link's game is any other, even one that only adds nights.
+- **A damaged link** has winds that can't be read, a game of more than five nights, a best of other than five, or a best without `game=`. It changes nothing saved. The pond opens as this browser had it, at its plain address, and the page says "That link's game can't be read." A link to an unknown pond opens another, and its game is ignored.
 
 ## Going back to a night
 

@@ -197,8 +197,6 @@ test "the best match comes back after a worse one and a reload, and that can be 
   tab = open_game(address: "/?pond=5")
   play(tab, winds_of("ESE 4 | SW 4 | SSE 3 | W 3 | S 6"))
   expect text_of(tab, "#score") == "86% match" and not tab.is_visible(back)
-
-  // The ticket has 38% here, which is what these winds make with WSW 3 on night 4.
   change(tab, 1, "E 4")
   expect text_of(tab, "#score") == "32% match"
   tab.reload()
