@@ -43,3 +43,20 @@ pub fn Best.count(edit self, puzzle: Puzzle, winds: [Wind]) {
   if @score is some(best) and (score < best or (score == best and @winds is not none)) { return }
   self = Best { score, winds: winds.list() }
 }
+
+// Takes the best match that came with a link. Unlike a game that's played here, it wins a tie.
+pub fn Best.carry_in(edit self, puzzle: Puzzle, winds: [Wind]) {
+  // A link can't cost the player a best score, or leave winds that don't make it.
+  claim if old @score is some(before) { @score is some(now) and now >= before }
+  claim if winds_make_the_score(old self, puzzle) { winds_make_the_score(self, puzzle) }
+
+  claim match puzzle.score(winds) {
+    some(score) if score >= (old @score else 0) =>
+      @score == score and @winds is some(kept) and kept == winds
+    else => self == old self
+  }
+
+  score = puzzle.score(winds) else return
+  if @score is some(best) and score < best { return }
+  self = Best { score, winds: winds.list() }
+}

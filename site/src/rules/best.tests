@@ -32,3 +32,25 @@ test "saved winds are kept only if they're five that make the saved score" {
     expect best.score == 85 and best.winds is none
   }
 }
+
+test "a best that's carried in takes the place of any but a higher one" {
+  puzzle = Puzzle(numbered[0].recipe)
+  (here, carried, kept) = each(
+    (Game.short, Game.close, Game.close),
+    (Game.close, Game.closer, Game.closer),
+    (Game.close, Game.as_close, Game.as_close),
+    (Game.closer, Game.close, Game.closer),
+    (Game.close, Game.short, Game.close),
+  )
+  var best = Best(puzzle, none, none)
+  best.count(puzzle, winds_in(here.code))
+  best.carry_in(puzzle, winds_in(carried.code))
+  expect best.score == kept.score and best.winds == winds_in(kept.code)
+}
+
+test "a higher best stays though it has no winds" {
+  puzzle = Puzzle(numbered[0].recipe)
+  var best = Best(puzzle, 86, none)
+  best.carry_in(puzzle, winds_in(Game.close.code))
+  expect best.score == 86 and best.winds is none
+}
