@@ -5,6 +5,7 @@ import ./open_night { OpenNight }
 import ./playback { Playback }
 import ./progress
 import ./rules/best { Best }
+import ./rules/game_link { GameLink }
 import ./rules/levels { Level, find_level }
 import ./rules/morning { Tick }
 import ./rules/puzzle { Hint, Mark, Puzzle, score_of }
@@ -97,6 +98,7 @@ task follow_address {
 
   if level_in_address() is some(wanted) {
     if wanted.id != @level.id { open(wanted) }
+    follow_game_link()
     return
   }
 
@@ -113,6 +115,20 @@ fn open(wanted: Level) {
   @season = Season(@puzzle.answer.playa, winds: progress.winds_at(wanted.id) else [])
   @next_aim = first_aim
   forget_the_moment()
+}
+
+fn follow_game_link() {
+  (game, best) = (router.query("game"), router.query("best"))
+  if game is none and best is none { return }
+  if GameLink.read(game, best) is some(link) {
+    @season = Season(@puzzle.answer.playa, winds: link.winds)
+    save_change(carried_best: link.best)
+  } else {
+    toasts.show("That link's game can't be read.", kind: :warning)
+  }
+
+  // Otherwise a reload or Back would bring the link in again, over whatever has been played since.
+  router.replace(address_of(@level))
 }
 
 live saved_winds = progress.winds_at(@level.id)
@@ -162,9 +178,9 @@ task offer_to_undo {
   }
 }
 
-fn save_change() {
+fn save_change(carried_best: List<Wind>? = none) {
   forget_the_moment()
-  progress.record(@level.id, @puzzle, @season.winds())
+  progress.record(@level.id, @puzzle, @season.winds(), carried_best)
 }
 
 // The playback, the open night, the hint and the offer to undo are all about a season that has just

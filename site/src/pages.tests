@@ -8,8 +8,8 @@ import ./rules/wind { Heading, Wind }
 import ./rules/wind_code
 
 // Frames are few, since each one has to be painted.
-pub fn open_game(address: Str = "/") -> BrowserTab {
-  tab = open_blank_tab()
+pub fn open_game(address: Str = "/", browser: Str = "tab") -> BrowserTab {
+  tab = open_blank_tab(browser: browser)
   tab.set_frame_rate(4)
   tab.visit(address)
   wait(500ms)
@@ -38,6 +38,13 @@ pub fn saved_game(pond: Int, winds: Str) -> BrowserTab {
 pub fn logged(tab: BrowserTab) -> Text { text_of(tab, ".logbook li b") }
 pub fn wind_shown(tab: BrowserTab) -> Text { text_of(tab, "output b") }
 pub fn saved_text(tab: BrowserTab) -> Text? { tab.stored(:local, "sailing-stones") }
+
+pub fn best_in_ponds(tab: BrowserTab) -> Text {
+  tab.click("Ponds")
+  best = text_of(tab, ".best small")
+  tab.press("escape")
+  best
+}
 
 pub fn answer_to(pond: Int) -> List<Wind> { Puzzle(numbered[pond - 1].recipe).answer.winds() }
 

@@ -12,15 +12,16 @@ import ./rules/wind_code
 data Visit { winds: Text = "", best: Percent? = none, best_winds: Text? = none }
 Visit is Json
 
-fn Visit.record(edit self, puzzle: Puzzle, winds: [Wind]) {
+fn Visit.record(edit self, puzzle: Puzzle, winds: [Wind], carried_best: List<Wind>?) {
   claim if old @best is some(before) { @best is some(now) and now >= before }
 
   // Checking a best means playing its winds, so that's done only when it could change.
-  if winds.size == season.nights or @best_winds is none {
+  if winds.size == season.nights or @best_winds is none or carried_best is not none {
     var best = Best(puzzle, @best, wind_code.decode(@best_winds else ""))
 
     // The first version kept no winds with a best, but the game that it left may have them.
     if best.winds is none { best.count(puzzle, wind_code.decode(@winds) else []) }
+    if carried_best is some(carried) { best.carry_in(puzzle, carried) }
     best.count(puzzle, winds)
     @best = best.score
     @best_winds = best.winds.map(kept => wind_code.encode(kept))
@@ -31,6 +32,12 @@ fn Visit.record(edit self, puzzle: Puzzle, winds: [Wind]) {
 
 data Progress { ponds: Map<Text, Visit> = Map() }
 Progress is Json
+
+fn Progress.record(edit self, pond: Str, puzzle: Puzzle, winds: [Wind], carried_best: List<Wind>?) {
+  claim every other: Text { other == pond or @ponds.get(other) == (old @ponds).get(other) }
+
+  @ponds.get_or_insert(pond, Visit {}).record(puzzle, winds, carried_best)
+}
 
 live saved = storage.slot("sailing-stones", Progress {})
 
@@ -51,6 +58,6 @@ pub fn first_without_a_star() -> Level {
   numbered.first_where(level => stars(best_at(level.id) else 0) == 0) else numbered[0]
 }
 
-pub fn record(pond: Str, puzzle: Puzzle, winds: [Wind]) {
-  @saved.change(progress => progress.ponds.get_or_insert(pond, Visit {}).record(puzzle, winds))
+pub fn record(pond: Str, puzzle: Puzzle, winds: [Wind], carried_best: List<Wind>?) {
+  @saved.change(progress => progress.record(pond, puzzle, winds, carried_best))
 }

@@ -1,6 +1,6 @@
 import random
 import test_tabs { BrowserTab, css, wait }
-import ./pages { answer_to, logged, open_game, play, saved_text, text_of, winds_of }
+import ./pages { answer_to, best_in_ponds, logged, open_game, play, saved_text, text_of, winds_of }
 import ./rules/wind { Wind }
 
 with test_tabs
@@ -183,13 +183,6 @@ const back = "Back to my best"
 fn change(tab: BrowserTab, night: Int, wind: Str) {
   tab.press("{night}")
   play(tab, winds_of(wind))
-}
-
-fn best_in_ponds(tab: BrowserTab) -> Text {
-  tab.click("Ponds")
-  best = text_of(tab, ".best small")
-  tab.press("escape")
-  best
 }
 
 test "the best match comes back after a worse one and a reload, and that can be undone" {

@@ -1,0 +1,147 @@
+// Opening a link that carries a game from another device.
+import test_tabs { BrowserTab, css, wait }
+import ./pages { best_in_ponds, logged, open_game, play, saved_game, saved_text, text_of, winds_of }
+
+with test_tabs
+
+const back = "Back to my best"
+const unreadable = "That link's game can't be read."
+
+// A browser that has this saved for its ponds, and then opens the address.
+fn open_over(ponds: Str, address: Str) -> BrowserTab {
+  tab = open_game()
+  tab.store(:local, "sailing-stones", "\{\"ponds\":\{{ponds}}}")
+  tab.visit(address)
+  tab
+}
+
+test "a link opens at the next night, and neither a reload nor Back brings it in again" {
+  set_time_limit(120s)
+  tab = open_game(address: "/?pond=5&game=1h1613")
+  expect tab.is_visible("Night 4 of 5") and logged(tab) == "ESE 4 | SW 3 | SSE 3"
+  expect tab.address() == "/?pond=5" and not tab.is_visible("Undo") and not tab.is_visible("Skip")
+  expect saved_text(tab) == `{"ponds":{"5":{"winds":"1h1613"}}}`
+  play(tab, winds_of("WSW 3 | S 6"))
+  expect text_of(tab, "#score") == "83% match"
+  tab.reload()
+  expect text_of(tab, "#score") == "83% match"
+  tab.click("Next pond")
+  tab.back()
+  expect tab.address() == "/?pond=5" and text_of(tab, "#score") == "83% match"
+}
+
+test "the link leaves no step in the history" {
+  tab = open_game(address: "/?pond=2")
+  tab.visit("/?pond=5&game=1h1613")
+  tab.click("Take back")
+  tab.back()
+  expect tab.address() == "/?pond=2"
+  tab.forward()
+  expect tab.address() == "/?pond=5" and logged(tab) == "ESE 4 | SW 3"
+}
+
+test "a link brings its verdict and its best match" {
+  tab = open_game(address: "/?pond=5&game=1g1m13182g&best=1h1m13182g")
+  expect text_of(tab, "#score") == "32% match" and best_in_ponds(tab) == "86%"
+  tab.click(back)
+  expect logged(tab) == "ESE 4 | SW 4 | SSE 3 | W 3 | S 6" and text_of(tab, "#score") == "86% match"
+}
+
+test "a link with no nights still brings its best match" {
+  tab = open_game(address: "/?pond=5&game=&best=1h1m13182g")
+  expect tab.is_visible("Night 1 of 5") and logged(tab) == ""
+  tab.click(back)
+  expect text_of(tab, "#score") == "86% match"
+}
+
+test "a link's finished game counts toward the best" {
+  tab = open_game(address: "/?pond=5&game=1h1m13182g{each("", "&best=1g1m13182g")}")
+  expect saved_text(tab)
+    == `{"ponds":{"5":{"winds":"1h1m13182g","best":86,"best_winds":"1h1m13182g"}}}`
+}
+
+test "a tab that shows the pond follows a link that's opened in another" {
+  set_time_limit(120s)
+  first = open_game(address: "/?pond=5")
+  play(first, winds_of("ESE 4 | SW 3 | SSE 3 | WSW 3 | S 6"))
+  expect text_of(first, "#score") == "83% match"
+  second = open_game(address: "/?pond=5&game=1h1m13172g&best=1h1m13172g")
+  for tab in [first, second] {
+    expect logged(tab) == "ESE 4 | SW 4 | SSE 3 | WSW 3 | S 6"
+    expect text_of(tab, "#score") == "100% match" and best_in_ponds(tab) == "100%"
+  }
+}
+
+test "a challenge's game is carried to the challenge, and not to its pond" {
+  set_time_limit(120s)
+  tab = open_game(address: "/?pond=5.1h1613172g&game=1h16")
+  expect tab.is_visible("A friend's trails") and tab.is_visible("Night 3 of 5")
+  expect tab.address() == "/?pond=5.1h1613172g"
+  play(tab, winds_of("SSE 3 | WSW 3 | S 6"))
+  expect text_of(tab, "#score") == "100% match" and best_in_ponds(tab) == ""
+}
+
+test "a link whose best is lower or missing brings its nights, and the higher best stays" {
+  set_time_limit(120s)
+  best = each(`"best":99,"best_winds":"241b171b24"`, `"best":99`)
+  tab = open_over(
+    `"1":{"winds":"",` + best + "}",
+    "/?pond=1&game=241b{each("", "&best=241b171b26")}",
+  )
+  expect logged(tab) == "W 5 | NNW 3" and best_in_ponds(tab) == "99%"
+  expect saved_text(tab) == `{"ponds":{"1":{"winds":"241b",` + best + "}}}"
+}
+
+test "an old best takes the winds of the game that a link replaces" {
+  tab = open_over(`"1":{"winds":"241b171b24","best":99}`, "/?pond=1&game=&best=241b171b26")
+  expect saved_text(tab) == `{"ponds":{"1":{"winds":"","best":99,"best_winds":"241b171b24"}}}`
+}
+
+test "a link's best takes the place of one that's as good" {
+  tab = open_over(
+    `"1":{"winds":"","best":85,"best_winds":"241b171b26"}`,
+    "/?pond=1&game=24&best=241b171b2n",
+  )
+  tab.click(back)
+  expect logged(tab) == "W 5 | NNW 3 | WSW 3 | NNW 3 | NNW 6"
+}
+
+test "a link opens though nothing can be saved" {
+  tab = saved_game(4, "S 2")
+  tab.set_storage_full(true)
+  tab.visit("/?pond=4&game=1k1618")
+  wait(1s)
+  expect logged(tab) == "S 4 | SW 3 | W 3" and tab.address() == "/?pond=4"
+}
+
+test "a damaged link says so, and the pond opens as it was" {
+  set_time_limit(120s)
+  tab = open_game(address: "/?pond=4")
+  play(tab, winds_of("S 2"))
+  saved = saved_text(tab)
+  for rest in [
+    "&game=1k1",
+    "&game=2o",
+    "&game=1k16180q1414",
+    "&game=1k&best=1k16",
+    "&best=1k16180q14",
+    "&game=1k&best=",
+    "&game=%ff%",
+  ] {
+    tab.visit("/?pond=4{rest}")
+    expect tab.is_visible("Night 2 of 5") and logged(tab) == "S 2" and tab.address() == "/?pond=4"
+    expect tab.is_visible(unreadable) and saved_text(tab) == saved
+  }
+
+  tab.reload()
+  expect not tab.is_visible(unreadable)
+}
+
+test "a link to an unknown pond, or to none, gives its game to no other" {
+  set_time_limit(120s)
+  pond = each("pond=99&", "")
+  tab = open_game(address: "/?{pond}game={each("1k1618", "2o")}")
+  expect tab.is_visible("That link doesn't lead to a pond, so here's another.") == (pond != "")
+  expect tab.address() == "/?pond=1" and tab.is_visible("Night 1 of 5")
+  expect not tab.is_visible(unreadable) and saved_text(tab) is none
+}
