@@ -5,6 +5,7 @@ import ./pages { best_in_ponds, logged, open_game, play, saved_game, saved_text,
 with test_tabs
 
 const back = "Back to my best"
+const carried = "Your game has been carried over."
 const unreadable = "That link's game can't be read."
 
 // A browser that has this saved for its ponds, and then opens the address.
@@ -144,4 +145,67 @@ test "a link to an unknown pond, or to none, gives its game to no other" {
   expect tab.is_visible("That link doesn't lead to a pond, so here's another.") == (pond != "")
   expect tab.address() == "/?pond=1" and tab.is_visible("Night 1 of 5")
   expect not tab.is_visible(unreadable) and saved_text(tab) is none
+}
+
+test "a link that replaces a game can be undone, and no other pond changes" {
+  set_time_limit(120s)
+  tab = open_game()
+  play(tab, winds_of("W 5 | NNW 3 | WSW 3 | NNW 3 | NW 5"))
+  tab.visit("/?pond=4")
+  play(tab, winds_of("S 2"))
+  saved = saved_text(tab)
+  tab.visit("/?pond=4&game=1k1618")
+  expect tab.is_visible("Night 4 of 5") and logged(tab) == "S 4 | SW 3 | W 3"
+  expect tab.is_visible(carried)
+  tab.click("Undo")
+  expect tab.is_visible("Night 2 of 5") and logged(tab) == "S 2" and saved_text(tab) == saved
+  tab.reload()
+  expect tab.is_visible("Night 2 of 5") and logged(tab) == "S 2"
+  tab.visit("/?pond=1")
+  expect logged(tab) == "W 5 | NNW 3 | WSW 3 | NNW 3 | NW 5"
+  expect text_of(tab, "#score") == "85% match" and best_in_ponds(tab) == "85%"
+}
+
+test "Undo is offered just when played nights give way to another game" {
+  set_time_limit(120s)
+  (here, there, is_offered) = each(
+    ("", "1k", false),
+    ("1k16", "1k16", false),
+    ("1k16", "", true),
+    ("1k16", "1k", true),
+    ("1k16", "1k1618", true),
+  )
+  tab = open_over(`"4":{"winds":"` + here + `"}`, "/?pond=4&game={there}")
+  expect tab.is_visible(carried) == is_offered and tab.is_visible("Undo") == is_offered
+}
+
+test "the offer lasts ten seconds, or until the next change" {
+  tab = open_over(`"4":{"winds":"0o"}`, "/?pond=4&game=1k1618")
+  wait(8s)
+  expect tab.is_visible("Undo")
+  if each(true, false) { wait(2s) } else { tab.click("Take back") }
+  wait(1s)
+  expect not tab.is_visible("Undo")
+}
+
+test "Undo brings back the winds of a best that the link only equaled" {
+  set_time_limit(120s)
+  best_winds = `,"best_winds":"241b171b26"`
+  tab = open_over(
+    `"1":{"winds":"241b171b26","best":85` + each(best_winds, "") + "}",
+    "/?pond=1&game=24&best=241b171b2n",
+  )
+  tab.click("Undo")
+  expect saved_text(tab) == `{"ponds":{"1":{"winds":"241b171b26","best":85` + best_winds + "}}}"
+}
+
+test "Undo keeps a higher best that the link brought" {
+  tab = open_over(
+    `"1":{"winds":"241b171b26","best":85,"best_winds":"241b171b26"}`,
+    "/?pond=1&game=24&best=241b171b24",
+  )
+  tab.click("Undo")
+  expect text_of(tab, "#score") == "85% match" and best_in_ponds(tab) == "99%"
+  tab.click(back)
+  expect text_of(tab, "#score") == "99% match"
 }

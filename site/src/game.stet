@@ -28,8 +28,9 @@ pub live aim = @opened?.aim else @next_aim
 // What the ranger said about the season as it stands, or as it stood on the open night.
 pub var hint: Hint? = none
 
-// A game that has just been replaced at one press, and what the offer to undo that says.
-data Discarded { winds: List<Wind>, notice: Text }
+// A game that has just been replaced at one press, and what the offer to undo that says. A link can
+// replace the best's winds too.
+data Discarded { winds: List<Wind>, best: List<Wind>? = none, notice: Text }
 
 var discarded: Discarded? = none
 
@@ -121,14 +122,30 @@ fn follow_game_link() {
   (game, best) = (router.query("game"), router.query("best"))
   if game is none and best is none { return }
   if GameLink.read(game, best) is some(link) {
-    @season = Season(@puzzle.answer.playa, winds: link.winds)
-    save_change(carried_best: link.best)
+    carry_in(link)
   } else {
     toasts.show("That link's game can't be read.", kind: :warning)
   }
 
   // Otherwise a reload or Back would bring the link in again, over whatever has been played since.
   router.replace(address_of(@level))
+}
+
+fn carry_in(link: GameLink) {
+  GameLink { winds, best } = as_link()
+  @season = Season(@puzzle.answer.playa, winds: link.winds)
+  save_change(carried_best: link.best)
+  if not winds.is_empty() and winds != link.winds {
+    @discarded = Discarded { winds, best, notice: "Your game has been carried over." }
+  }
+}
+
+fn as_link() -> GameLink {
+  var best = Best(@puzzle, @saved_best.0, @saved_best.1)
+
+  // The first version kept no winds with a best, but the game that it left may have them.
+  if best.winds is none { best.count(@puzzle, @season.winds()) }
+  GameLink { winds: @season.winds(), best: best.winds }
 }
 
 live saved_winds = progress.winds_at(@level.id)
@@ -174,7 +191,7 @@ task offer_to_undo {
   notice = @discarded?.notice else return
   if await toasts.show_with_button(notice, "Undo") and @discarded is some(game) {
     @season = Season(@puzzle.answer.playa, winds: game.winds)
-    save_change()
+    save_change(carried_best: game.best)
   }
 }
 
