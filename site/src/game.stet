@@ -11,6 +11,7 @@ import ./rules/morning { Tick }
 import ./rules/puzzle { Hint, Mark, Puzzle, score_of }
 import ./rules/season { Season }
 import ./rules/wind { Wind, strongest }
+import ./rules/wind_code
 
 const first_aim = Wind { heading: :e, force: 2 }
 
@@ -91,6 +92,14 @@ pub live resting = if @season.is_over() and @opened is none {
 pub live on_the_clock = @opened?.shown(@season)
 
 pub fn address_of(pond: Level) -> Href { "?pond={pond.id}" }
+
+// The address that carries this game to another device.
+pub fn address_of_game() -> Href {
+  link = as_link()
+  winds = wind_code.encode(link.winds)
+  best = link.best else return "?pond={@level.id}&game={winds}"
+  "?pond={@level.id}&game={winds}&best={wind_code.encode(best)}"
+}
 
 fn level_in_address() -> Level? { find_level(try router.query("pond")) }
 

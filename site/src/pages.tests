@@ -46,6 +46,16 @@ pub fn best_in_ponds(tab: BrowserTab) -> Text {
   best
 }
 
+// Makes a link to the game, and gives it as an address that a tab can visit.
+pub fn link_from(tab: BrowserTab) -> Text {
+  tab.click("Ponds")
+  tab.click("Link to this game")
+  link = tab.value("This link carries your game to another device")
+  expect tab.copied() == link
+  tab.press("escape")
+  "/?{link.cut('?').1 else ""}"
+}
+
 pub fn answer_to(pond: Int) -> List<Wind> { Puzzle(numbered[pond - 1].recipe).answer.winds() }
 
 pub fn text_of(tab: BrowserTab, selector: Str) -> Text { tab.texts(css(selector)).join(" | ") }

@@ -2,7 +2,12 @@
 
 header { display: flex; align-items: center; justify-content: space-between }
 
-.ponds { display: grid; grid-template-columns: repeat(auto-fill, minmax(17rem, 1fr)); gap: 8px }
+.carry { display: flex; flex-wrap: wrap; align-items: end; gap: 8px 12px }
+.carry label { flex: 1 1 17rem }
+.carry button { background: #262f55 }
+.carry button:hover { background: #323d6b }
+
+.ponds { display: grid; grid-template-columns: repeat(auto-fill, minmax(min(17rem, 100%), 1fr)); gap: 8px }
 
 .pond {
   display: grid;

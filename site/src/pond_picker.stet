@@ -8,6 +8,7 @@ import ./progress
 import ./rating { Rating }
 import ./rules/likeness { stars }
 import ./rules/levels { Level, daily, numbered, wild }
+import ./sharing { copy_link, link_to }
 
 pub fn open_a_wild_pond() { router.push(game.address_of(wild(Random.below(1_000_000)))) }
 
@@ -21,6 +22,8 @@ pub view PondPicker(on.close) {
         <Icon name={icons.x}/>
       </button>
     </header>
+    // A link that's showing goes when it's no longer this game's.
+    <LinkToGame key={game.address_of_game()}/>
     <div class="ponds">
       for level in numbered {
         <PondLink level={level} title="{level.id}. {level.title}" on.pick={on.close()}/>
@@ -41,6 +44,25 @@ pub view PondPicker(on.close) {
       </button>
     </div>
   </Dialog>
+}
+
+view LinkToGame() {
+  var link: Text? = none
+
+  action share() {
+    skip if running
+
+    address = link_to(game.address_of_game())
+    @link = address
+    await copy_link(address)
+  }
+
+  <div class="carry">
+    <button on.click={share()}><Icon name={icons.link}/>"Link to this game"</button>
+    if @link is some(link) {
+      <label>"This link carries your game to another device" <input readonly value={link}/></label>
+    }
+  </div>
 }
 
 view PondLink(level: Level, title: Str, on.pick) {

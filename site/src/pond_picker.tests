@@ -1,5 +1,5 @@
 import test_tabs { css }
-import ./pages { open_game, play, text_of }
+import ./pages { link_from, logged, open_game, play, saved_game, saved_text, text_of, winds_of }
 import ./rules/wind { Wind }
 
 with test_tabs
@@ -39,4 +39,78 @@ test "a broken address says so, and opens a pond that exists" {
   tab = open_game(address: "/?pond=99")
   expect tab.is_visible("That link doesn't lead to a pond, so here's another.")
   expect tab.address() == "/?pond=1"
+}
+
+test "a link has the played winds, making it changes nothing, and another browser can open it" {
+  set_time_limit(120s)
+  tab = open_game(address: "/?pond=5")
+  expect link_from(tab) == "/?pond=5&game=" and saved_text(tab) is none
+  expect tab.is_visible("Link copied") and (tab.copied() else "").starts_with("http")
+  play(tab, winds_of("ESE 4 | SW 3 | SSE 3"))
+  saved = saved_text(tab)
+  link = link_from(tab)
+  expect link == "/?pond=5&game=1h1613"
+  expect saved_text(tab) == saved and tab.address() == "/?pond=5"
+  expect logged(open_game(address: link, browser: "laptop")) == "ESE 4 | SW 3 | SSE 3"
+}
+
+test "a link has the best match's winds, after a worse game or starting over" {
+  set_time_limit(120s)
+  tab = open_game(address: "/?pond=5")
+  play(tab, winds_of("ESE 4 | SW 4 | SSE 3 | W 3 | S 6"))
+  expect link_from(tab) == "/?pond=5&game=1h1m13182g&best=1h1m13182g"
+  tab.press("1")
+  play(tab, winds_of("E 4"))
+  expect link_from(tab) == "/?pond=5&game=1g1m13182g&best=1h1m13182g"
+  tab.click("Start over")
+  expect link_from(tab) == "/?pond=5&game=&best=1h1m13182g" and tab.is_visible("Undo")
+}
+
+test "a challenge's link leads to the challenge" {
+  set_time_limit(120s)
+  tab = open_game(address: "/?pond=5.1h1613172g")
+  play(tab, winds_of("ESE 4 | SW 3"))
+  expect link_from(tab) == "/?pond=5.1h1613172g&game=1h16"
+}
+
+test "a link has a best only if there are winds that make it" {
+  set_time_limit(120s)
+  (best, ending) = each(
+    (`"best":85`, "&best=241b171b26"),
+    (`"best":99`, ""),
+    (`"best":99,"best_winds":"241b171b00"`, ""),
+  )
+  saved = `{"ponds":{"1":{"winds":"241b171b26",` + best + "}}}"
+  tab = open_game()
+  tab.store(:local, "sailing-stones", saved)
+  expect link_from(tab) == "/?pond=1&game=241b171b26{ending}" and saved_text(tab) == saved
+}
+
+test "a link from an open night has the winds that were played, and leaves it open" {
+  tab = saved_game(4, "S 4 | SW 3")
+  tab.press("1")
+  tab.press("left")
+  expect link_from(tab) == "/?pond=4&game=1k16" and tab.is_visible("Leave it")
+}
+
+test "a link that's showing goes when another tab changes the game or its best" {
+  set_time_limit(120s)
+  tab = saved_game(1, "W 5")
+  tab.click("Ponds")
+  tab.click("Link to this game")
+  expect tab.count(css(".carry input")) == 1
+  visit = each(`"winds":"241b"`, `"winds":"24","best":85,"best_winds":"241b171b26"`)
+  tab.store(:local, "sailing-stones", `{"ponds":{"1":{` + visit + "}}}")
+  expect tab.count(css(".carry input")) == 0
+}
+
+test "the button and its link are in view on the smallest phone, either way up" {
+  set_time_limit(120s)
+  tab = open_game(address: "/?pond=8.2l2l2l2l2l")
+  (width, height) = each((320, 568), (568, 320))
+  tab.resize(width, height)
+  tab.click("Ponds")
+  tab.click("Link to this game")
+  box = tab.bounding_box(css(".carry"))
+  expect box.y + box.height <= F64(height) and not tab.overflows_horizontally(css("dialog"))
 }

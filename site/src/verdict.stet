@@ -1,12 +1,11 @@
 // How the five mornings' trails compare with the sketch.
-import browser
 import icons { Icon }
-import widgets/toasts
 import ./game
 import ./pond_picker { open_a_wild_pond }
 import ./rating { Rating }
 import ./rules/levels { challenge, level_after }
 import ./rules/likeness { Percent, stars }
+import ./sharing { copy_link, link_to }
 
 table remark(stars: Int, has_strays: Bool) -> Str {
   3 | _     => "Stone for stone, that's the sketch."
@@ -16,22 +15,15 @@ table remark(stars: Int, has_strays: Bool) -> Str {
   _ | _     => "Fine trails, but not the ones in the sketch."
 }
 
-// The link holds the pond and the winds, so it needs no server.
-fn challenge_link() -> Text {
-  here = window.location
-  "{here.origin}{here.pathname}{game.address_of(challenge(game.level, game.season.winds()))}"
-}
-
 pub view Verdict(percent: Percent) {
   var link: Text? = none
 
   action share() {
     skip if running
 
-    // The link is shown as well, since a browser may refuse to copy it.
-    address = challenge_link()
+    address = link_to(game.address_of(challenge(game.level, game.season.winds())))
     @link = address
-    if await Clipboard.write(address) { toasts.show("Link copied", kind: :success) }
+    await copy_link(address)
   }
 
   <section class="panel verdict" aria-label="The verdict">
