@@ -88,6 +88,12 @@ test "the help explains going back, and lists its keys" {
   }
 }
 
+test "the help mentions the link that carries a game" {
+  tab = open_game()
+  tab.click("How to play")
+  expect tab.has_text(css("dialog"), "“Link to this game”")
+}
+
 test "a phone shows the pond and its controls together, with nothing off the side" {
   set_time_limit(120s)
   tab = open_game(address: "/?pond=8")

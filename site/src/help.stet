@@ -60,6 +60,12 @@ pub view Help(on.close) {
         "Each pond keeps the winds of your best match, and a tie keeps the earlier ones. “Back to "
         "my best” restores them, and you can undo that."
       </dd>
+      <dt>"Carry"</dt>
+      <dd>
+        "To go on with a pond on another device, press “Link to this game” in “Ponds”, and open the "
+        "link there. Your nights and your best match replace what that device had for the pond, "
+        "though a higher best stays."
+      </dd>
     </dl>
     <div class="wide-only"><shortcuts.Sheet commands={keys.commands}/></div>
   </Dialog>
