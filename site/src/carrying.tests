@@ -1,6 +1,13 @@
 // Opening a link that carries a game from another device.
+import random
 import test_tabs { BrowserTab, css, wait }
-import ./pages { best_in_ponds, logged, open_game, play, saved_game, saved_text, text_of, winds_of }
+import ./pages {
+  best_in_ponds, link_from, logged, open_game, play, saved_game, saved_text, text_of, winds_of,
+}
+import ./rules/levels { numbered }
+import ./rules/puzzle { Puzzle }
+import ./rules/wind { Heading, Wind }
+import ./rules/wind_code
 
 with test_tabs
 
@@ -209,3 +216,63 @@ test "Undo keeps a higher best that the link brought" {
   tab.click(back)
   expect text_of(tab, "#score") == "99% match"
 }
+
+// What a browser has for the first pond.
+data Kept { winds: List<Wind> = [], best: List<Wind>? = none }
+
+// The model is the ticket's, but for a higher best, which stays.
+test "links that go back and forth between two browsers give each the other's game" {
+  set_time_limit(120s)
+  var rng = random.new(each(0..2))
+  sketch = Puzzle(numbered[0].recipe)
+  tabs = [open_game(address: "/?pond=1"), open_game(address: "/?pond=1", browser: "laptop")]
+  var kept = [Kept {}, Kept {}]
+  for round in 0..4 {
+    (from, to) = (round % 2, (round + 1) % 2)
+
+    // The sender finishes a game, and may take some of it back.
+    var winds = copy kept[from].winds
+    if winds.size == 5 {
+      tabs[from].click("Take back")
+      _ = winds.pop()
+    }
+
+    while winds.size < 5 {
+      wind = Wind { heading: Heading.n.turned(rng.below(16)), force: rng.between(1, 6) }
+      play(tabs[from], [wind])
+      winds.push(wind)
+    }
+
+    if percent(sketch, winds) > percent(sketch, kept[from].best) { kept[from].best = winds }
+    for _ in 0..rng.below(3) {
+      tabs[from].click("Take back")
+      _ = winds.pop()
+    }
+
+    kept[from].winds = winds
+    tabs[to].visit(link_from(tabs[from]))
+    for part in [".logbook li b", "#score", ".verdict li", "#status"] {
+      expect text_of(tabs[to], part) == text_of(tabs[from], part)
+    }
+
+    is_offered = not kept[to].winds.is_empty() and kept[to].winds != winds
+    expect tabs[to].is_visible("Undo") == is_offered
+    (sent, own) = (percent(sketch, kept[from].best), percent(sketch, kept[to].best))
+    is_undone = is_offered and rng.chance(0.5)
+    if is_undone { tabs[to].click("Undo") } else { kept[to].winds = winds }
+    if sent > own or (sent == own and not is_undone) { kept[to].best = kept[from].best }
+
+    game = wind_code.encode(kept[to].winds)
+    best = wind_code.encode(kept[to].best else [])
+    expect saved_text(tabs[to])
+      == `{"ponds":{"1":{"winds":"`
+        + game
+        + `","best":`
+        + "{max(sent, own)}"
+        + `,"best_winds":"`
+        + best
+        + `"}}}`
+  }
+}
+
+fn percent(sketch: Puzzle, winds: List<Wind>?) -> Int { sketch.score(winds else []) else -1 }
