@@ -14,6 +14,7 @@ Visit is Json
 
 fn Visit.record(edit self, puzzle: Puzzle, winds: [Wind], carried_best: List<Wind>?) {
   claim if old @best is some(before) { @best is some(now) and now >= before }
+  claim @winds == wind_code.encode(winds)
 
   // Checking a best means playing its winds, so that's done only when it could change.
   if winds.size == season.nights or @best_winds is none or carried_best is not none {
@@ -34,7 +35,13 @@ data Progress { ponds: Map<Text, Visit> = Map() }
 Progress is Json
 
 fn Progress.record(edit self, pond: Str, puzzle: Puzzle, winds: [Wind], carried_best: List<Wind>?) {
-  claim every other: Text { other == pond or @ponds.get(other) == (old @ponds).get(other) }
+  claim every other: Text {
+    other == pond or @ponds.get(other) == (old @ponds).get(other)
+  }
+
+  claim if (old @ponds).get(pond)?.best is some(before) {
+    @ponds.get(pond)?.best is some(now) and now >= before
+  }
 
   @ponds.get_or_insert(pond, Visit {}).record(puzzle, winds, carried_best)
 }
