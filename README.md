@@ -56,6 +56,7 @@ These are proved for every pond, wind and layout of stones, in each call that re
 - **Changing a night alters no earlier morning and no other wind.** The result is the very season that its winds make when blown in order from night 1.
 - **The clock shows only moments that really happened.** After 7:00 it gives the played morning at that tick, whatever the aim. At 7:00 it gives the ice and the stones as that morning found them. Moving it leaves the aim alone.
 - **Recording a game never lowers a best score, and the winds kept with a best make that score.** A finished game becomes the best just when it's the first, beats it, or equals one that has no winds. Winds that come from a save are checked by playing them, before they're offered. Writing them to the save is only tested.
+- **Taking in a link never lowers a best score, and alters no other pond's part of the save.** The link's best takes the place of this browser's just when it scores at least as much, and its score comes from playing its winds. Undo goes by the same rule. A link's game is accepted just when its winds can be read, there are at most five, and any best has five.
 
 The proofs stop at some geometry that's only tested:
 
@@ -68,10 +69,11 @@ These are only tested too:
 - **That saved games and links keep their meaning.** site/src/rules/pins.tests has fingerprints, to the millimeter, of the eight ponds and their sketches, of some wild, daily and challenge ponds, and of the trails that each of the 96 winds leaves on two ponds. A change that alters only rare games could get past them. A page test opens a game as the first version saved it.
 - **That the page hands the rules the right things.** Three `tested claim`s in game.stet are checked after each event of the page tests: the player is on the sketch's pond, the playback is of one of the player's own winds, and an open night is one that was played, with no playback running.
 - **That opening a night or moving its clock leaves the game and its save alone,** and that an old best takes the winds of the game that was saved with it. Tests also compare drawn moves in two tabs with a plain list of winds.
+- **That a link gives the same game wherever it's opened.** The same winds are proved to give the same trails and score, but writing them in an address and reading them back is only tested. So are the Undo, the plain address, and that making a link or opening a damaged one leaves the save alone. Tests also send drawn games back and forth between two browsers, and compare them with a plain model.
 - **That the page doesn't lose a game.** Tests play one pond in two tabs, press each button of a finished game, and fill or damage the storage. If a save can't be read at all, the page starts afresh, with no games or best scores. A move in a tab that still runs the first version keeps every best score, but drops their winds.
 - Which stones are sketched, scores below 100%, that a playback runs to its end, which night a hint faults, forecasts, the log of groundings, how ponds are made, and all that the page draws and says. The page tests read back its figures, and sample pixels of both canvases. Tests count a morning's sounds and see that a hidden tab makes none, but nobody has listened to them.
 
-Apart from that check on a saved best's winds, none of these rules depends on a check at run time. Sums and indexes that aren't proved safe are guarded, and it isn't proved that no guard can fail.
+Apart from those checks on a saved best's winds and on a link's, none of these rules depends on a check at run time. Sums and indexes that aren't proved safe are guarded, and it isn't proved that no guard can fail.
 
 ## What the brief left open
 
@@ -84,7 +86,7 @@ Apart from that check on a saved best's winds, none of these rules depends on a 
 
 ## The code
 
-- site/src/rules/ has no vars or views. morning.stet is the heart of it, and has most of the claims. laws.stet defines their terms, season.stet carries them over to whole games, and best.stet says which game is the best. It's all in whole millimeters, so a link draws the same trails on any device. Saved games and links hold only winds, so a change to the rules or to how ponds are made would change what they mean.
+- site/src/rules/ has no vars or views. morning.stet is the heart of it, and has most of the claims. laws.stet defines their terms, season.stet carries them over to whole games, best.stet says which game is the best, and game_link.stet reads a link's game. It's all in whole millimeters, so a link draws the same trails on any device. Saved games and links hold only winds, so a change to the rules or to how ponds are made would change what they mean.
 - site/src/paint/ draws on the canvases.
 - site/src/game.stet has the state, and the other files there are the page's parts.
 
