@@ -56,7 +56,7 @@ These are proved for every pond, wind and layout of stones, in each call that re
 - **Changing a night alters no earlier morning and no other wind.** The result is the very season that its winds make when blown in order from night 1.
 - **The clock shows only moments that really happened.** After 7:00 it gives the played morning at that tick, whatever the aim. At 7:00 it gives the ice and the stones as that morning found them. Moving it leaves the aim alone.
 - **Recording a game never lowers a best score, and the winds kept with a best make that score.** A finished game becomes the best just when it's the first, beats it, or equals one that has no winds. Winds that come from a save are checked by playing them, before they're offered. Writing them to the save is only tested.
-- **Taking in a link never lowers a best score, and alters no other pond's part of the save.** The link's best takes the place of this browser's just when it scores at least as much, and its score comes from playing its winds. Undo goes by the same rule. A link's game is accepted just when its winds can be read, there are at most five, and any best has five.
+- **Taking in a link never lowers a best score, and alters no other pond's part of the save.** The link's best takes the place of this browser's just when it scores at least as much, and its score comes from playing its winds. A link's game is accepted just when its winds can be read, there are at most five, and any best has five. That the page hands these rules the link's winds, and writes the best that they choose to the save, is only tested.
 
 The proofs stop at some geometry that's only tested:
 
