@@ -44,19 +44,22 @@ The owner has settled that these stay as they are.
 
 ## The rules that it keeps
 
-These are proved for every pond, wind and layout of stones, in each call that returns.
+These are proved for every pond, wind and layout of stones. A tick is one step of a morning, which is six minutes on its clock. The proofs cover the game's rules, and not the browser's storage or what the page draws. REVIEWS.md lists known bugs in those, including ways to lose a game or a best score.
 
-- **A season is made of ticks, and nothing else.** Each morning begins with its own night's ice and with the stones as they were left, and is exactly 50 ticks on that pond. So the rules below hold for whole games. The same winds always give the same season, and the playback only ever shows one of those ticks.
+- **A season is made of ticks, and nothing else.** Each morning begins with its own night's ice and with the stones as they were left, and is exactly 50 ticks on that pond. So the rules below hold for whole games. The same winds always give the same season, and the playback runs those same ticks.
 - **A stone moves only while ice is pushing it.** In each tick, a stone that's held by a floating sheet takes the same step as that sheet, and every other stone stays where it is. A held stone is always inside its sheet, or within 10 cm of its edge both east to west and north to south. A loose stone is caught just when it's inside a floating sheet as a tick begins. It stays with that sheet or a piece of it, and is let go only when that splits.
 - **Ice only drifts, splits and grounds.** A floating sheet's step is 8 cm for each unit of force, to within a millimeter each way, and only a split changes its shape or its veer. It grounds just when its next step would touch land, and then never moves again.
 - **A trail is continuous.** It ends under its stone, and each point is within half a meter of the last, both east to west and north to south. A new night only adds to it, and a take-back removes only the last night.
-- **A sheet splits at the stone where the load most exceeds its strength.** The crack runs through that stone, which is let go. Each of the sheet's other stones goes with the piece on its own side, unless the crack has left no ice there within 10 cm of it, and then it's let go too. The other sheets are untouched. The ice loses a hundredth of its strength at dawn in each tick, rounded in its favor. It never drags a stone whose load is over its strength, and every morning comes to an end.
+- **A sheet splits at the stone where the load most exceeds its strength.** The crack runs through that stone, which is let go. Each of the sheet's other stones goes with the piece on its own side, or is let go too if that piece isn't within 10 cm of it. The other sheets are untouched.
+- **Ice never drags a stone whose load is over its strength.** Each tick takes away a hundredth of the strength that it had at dawn, and what's left is rounded up. Every morning comes to an end.
 - **Each stone is held by at most one sheet.** A stone has room for only one holder, which is always a sheet that exists. A sheet never catches a stone that another holds.
 - **The score is 100% just when each sketched stone's trail and its own line stay within 1.5 m of each other,** measured between the ends of their steps. The winds that made a sketch always score 100%.
 - **Changing a night alters no earlier morning and no other wind.** The result is the very season that its winds make when blown in order from night 1.
 - **The clock shows only moments that really happened.** After 7:00 it gives the played morning at that tick, whatever the aim. At 7:00 it gives the ice and the stones as that morning found them. Moving it leaves the aim alone.
-- **Recording a game never lowers a best score, and the winds kept with a best make that score.** A finished game becomes the best just when it's the first, beats it, or equals one that has no winds. Winds that come from a save are checked by playing them, before they're offered. Writing them to the save is only tested.
-- **Taking in a link never lowers a best score, and alters no other pond's part of the save.** The link's best takes the place of this browser's just when it scores at least as much, and its score comes from playing its winds. A link's game is accepted just when its winds can be read, there are at most five, and any best has five. That the page hands these rules the link's winds, and writes the best that they choose to the save, is only tested.
+- **Recording a game never lowers a best score, and the winds kept with a best make that score.** A finished game becomes the best just when there's none yet, when it scores higher, or when it ties a best that has no winds. Winds that come from a save are checked by playing them, before they're offered.
+- **Taking in a link never lowers a best score, and alters no other pond's part of the save.** The link's best takes the place of this browser's just when it scores at least as much, and its score comes from playing its winds. Once a link's winds have been read, it's accepted just when it has a game of at most five nights, and its best, if it has one, has five.
+
+Those last two rules are proved of how a best is chosen, and of one tab's change to a save that it can read. It's only tested that every finished game and link is put to them, and that the best they choose is saved. So is writing winds as text and reading them back, for both saves and links, including which text counts as unreadable.
 
 The proofs stop at some geometry that's only tested:
 
@@ -69,11 +72,11 @@ These are only tested too:
 - **That saved games and links keep their meaning.** site/src/rules/pins.tests has fingerprints, to the millimeter, of the eight ponds and their sketches, of some wild, daily and challenge ponds, and of the trails that each of the 96 winds leaves on two ponds. A change that alters only rare games could get past them. A page test opens a game as the first version saved it.
 - **That the page hands the rules the right things.** Three `tested claim`s in game.stet are checked after each event of the page tests: the player is on the sketch's pond, the playback is of one of the player's own winds, and an open night is one that was played, with no playback running.
 - **That opening a night or moving its clock leaves the game and its save alone,** and that an old best takes the winds of the game that was saved with it. Tests also compare drawn moves in two tabs with a plain list of winds.
-- **That a link gives the same game wherever it's opened.** The same winds are proved to give the same trails and score, but writing them in an address and reading them back is only tested. So are the Undo, the plain address, and that making a link or opening a damaged one leaves the save alone. Tests also send drawn games back and forth between two browsers, and compare them with a plain model.
+- **That a link gives the same game wherever it's opened.** The same winds on the same pond are proved to give the same trails and score, but it's only tested that an address brings back that pond and those winds. So are the Undo, the plain address, and that making a link or opening a damaged one leaves the save alone. Tests also send drawn games back and forth between two browsers, and compare them with a plain model.
 - **That the page doesn't lose a game.** Tests play one pond in two tabs, press each button of a finished game, and fill or damage the storage. If a save can't be read at all, the page starts afresh, with no games or best scores. A move in a tab that still runs the first version keeps every best score, but drops their winds.
 - Which stones are sketched, scores below 100%, that a playback runs to its end, which night a hint faults, forecasts, the log of groundings, how ponds are made, and all that the page draws and says. The page tests read back its figures, and sample pixels of both canvases. Tests count a morning's sounds and see that a hidden tab makes none, but nobody has listened to them.
 
-Apart from those checks on a saved best's winds and on a link's, none of these rules depends on a check at run time. Sums and indexes that aren't proved safe are guarded, and it isn't proved that no guard can fail.
+Apart from those checks on a saved best's winds and on a link's, none of these rules depends on a check at run time. Sums and indexes that aren't proved safe are checked as the page runs. If such a check failed, the move would stop with an error, and it isn't proved that this can't happen.
 
 ## What the brief left open
 
