@@ -17,7 +17,7 @@ It's written in Stet, whose pages are experimental, and it has been tried only i
 
 - **Making a link.** "Link to this game", in "Ponds", copies and shows the pond's address, then `&game=` and the played winds, then `&best=` and the best match's winds, if it has any. Winds are written as in a save. Making a link changes nothing.
 - **Opening it** gives that pond the link's nights and best match, in place of this browser's, and changes no other pond. Nothing plays back, and a finished game counts toward the best as usual. It's saved at once, and the address becomes the pond's plain one, so a reload or Back doesn't bring the link in again.
-- **A higher best stays.** The ticket has a link replace the best match, and Undo put the pond back as it was. But a best score must never fall, so that rule wins where they clash. This browser keeps its best if the link's is lower or missing, and Undo keeps a higher best that the link brought. On a tie, the link's winds replace this browser's, and Undo brings those back.
+- **A higher best stays.** A link never lowers a best. This browser keeps its best if the link's is lower or missing, and Undo keeps a higher best that the link brought. On a tie, the link's winds replace this browser's, and Undo brings those back.
 - **Undo** is offered for ten seconds, with "Your game has been carried over.", if this browser had played nights there and the link's game is any other, even one that only adds nights.
 - **A damaged link** has winds that can't be read, a game of more than five nights, a best of other than five, or a best without `game=`. It changes nothing saved. The pond opens as this browser had it, at its plain address, and the page says "That link's game can't be read." A link to an unknown pond opens another, and its game is ignored.
 
@@ -41,6 +41,17 @@ The owner has settled that these stay as they are.
 - **The forecast doesn't allow for grounding.** Its red "too much at 11:06" assumes that the sheet is still moving then. With random winds about 1 in 4 such splits doesn't come as forecast, as for Ida on pond 5 with a first wind of N 3.
 - **A wind that's taken back is forgotten,** once the aim moves on. To change a night and keep the later winds, open it.
 - **"Ponds" doesn't list every saved game.** A wild pond, a challenge or an earlier day's pond keeps its game, but only its address leads back to it.
+
+These were found in review, and the owner hasn't asked for them to be fixed.
+
+- **A graphics restart blanks the sketch and blackens the ground,** as after a driver's reset. A reload brings them back, and no game is lost.
+- **High contrast shows three stars for any score,** in the verdict and in "Ponds". Its dark themes also dim the sketch.
+- **A killed browser can lose its latest moves.** The page saves each at once, but the browser may take a minute to put it on disk.
+- **One unreadable value hides every saved game,** with no notice. The page then starts afresh.
+- **A tab that runs an older version can drop a best's winds.** A move in the first version keeps every best score, but drops the winds of all of them.
+- **A link that's cut short between winds is taken as whole.** It brings the nights that are left, with the usual Undo.
+- **Going to another pond ends the offer to undo,** even if you come straight back.
+- **The offer to undo can cover the turning buttons** on a phone that's held sideways, so a tap that's meant for one can press Undo.
 
 ## The rules that it keeps
 
@@ -73,7 +84,7 @@ These are only tested too:
 - **That the page hands the rules the right things.** Three `tested claim`s in game.stet are checked after each event of the page tests: the player is on the sketch's pond, the playback is of one of the player's own winds, and an open night is one that was played, with no playback running.
 - **That opening a night or moving its clock leaves the game and its save alone,** and that an old best takes the winds of the game that was saved with it. Tests also compare drawn moves in two tabs with a plain list of winds.
 - **That a link gives the same game wherever it's opened.** The same winds on the same pond are proved to give the same trails and score, but it's only tested that an address brings back that pond and those winds. So are the Undo, the plain address, and that making a link or opening a damaged one leaves the save alone. Tests also send drawn games back and forth between two browsers, and compare them with a plain model.
-- **That the page doesn't lose a game.** Tests play one pond in two tabs, press each button of a finished game, and fill or damage the storage. If a save can't be read at all, the page starts afresh, with no games or best scores. A move in a tab that still runs the first version keeps every best score, but drops their winds.
+- **That the page doesn't lose a game.** Tests play one pond in two tabs, press each button of a finished game, and fill or damage the storage.
 - Which stones are sketched, scores below 100%, that a playback runs to its end, which night a hint faults, forecasts, the log of groundings, how ponds are made, and all that the page draws and says. The page tests read back its figures, and sample pixels of both canvases. Tests count a morning's sounds and see that a hidden tab makes none, but nobody has listened to them.
 
 Apart from those checks on a saved best's winds and on a link's, none of these rules depends on a check at run time. Sums and indexes that aren't proved safe are checked as the page runs. If such a check failed, the move would stop with an error, and it isn't proved that this can't happen.
