@@ -16,6 +16,15 @@ pub fn open_game(address: Str = "/", browser: Str = "tab") -> BrowserTab {
   tab
 }
 
+// Opens the address in a tab that's behind another, as a middle click does.
+pub fn open_hidden(address: Str, browser: Str = "tab") -> BrowserTab {
+  tab = open_blank_tab(browser: browser)
+  tab.set_frame_rate(4)
+  tab.hide()
+  tab.visit(address)
+  tab
+}
+
 // Reads winds as the logbook writes them, as in "ESE 4 | SW 3".
 pub fn winds_of(text: Str) -> List<Wind> {
   text.split_text(" | ").list().map(written => {
