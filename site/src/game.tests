@@ -1,6 +1,6 @@
 import random
 import test_tabs
-import ./pages { logged, open_game, play, saved_game, saved_text, text_of, winds_of }
+import ./pages { logged, open_game, play, saved_game, saved_text, text_of, winds_of, written }
 import ./rules/levels { numbered }
 import ./rules/puzzle { Puzzle }
 import ./rules/wind { Heading, Wind }
@@ -8,8 +8,6 @@ import ./rules/wind { Heading, Wind }
 with test_tabs
 
 type Move = change | look | take_back | finish | back_to_best | reload
-
-fn written(winds: [Wind]) -> Text { winds.map(it => "{it.heading.label} {it.force}").join(" | ") }
 
 // The model is the game's winds and the best's. Opening a tab is slow, so this
 // takes a few long runs of moves.

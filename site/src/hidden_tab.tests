@@ -1,6 +1,9 @@
 // Links and offers to undo, in a tab that nobody is looking at.
+import random
 import test_tabs { wait }
-import ./pages { logged, open_game, open_hidden, play, saved_game, winds_of }
+import ./pages { logged, open_game, open_hidden, play, saved_game, winds_of, written }
+import ./rules/wind { Heading, Wind }
+import ./rules/wind_code
 
 with test_tabs
 
@@ -46,4 +49,89 @@ test "the offer to undo waits while its tab is hidden, and runs out once it's sh
     wait(11s)
     expect not tab.is_visible("Undo")
   }
+}
+
+// Opening a tab is slow, so this takes a few long runs of links.
+test "a link replaces played nights only in sight of the player, who can have them back" {
+  set_time_limit(120s)
+  var rng = random.new(each(0..3))
+  playing = open_game(address: "/?pond=1")
+  var winds = List<Wind>()
+  for _ in 0..5 {
+    other = List.filled_by(rng.below(4), _ => drawn_wind(edit rng))
+    link = if rng.chance(0.25) { copy winds } else { other }
+    behind = open_hidden("/?pond=1&game={wind_code.encode(link)}")
+    is_waiting = not winds.is_empty() and winds != link
+    if not is_waiting { winds = copy link }
+    expect logged(playing) == written(winds)
+
+    // The game goes on meanwhile.
+    for _ in 0..rng.below(3) {
+      if winds.size < 4 and rng.chance(0.5) {
+        winds.push(drawn_wind(edit rng))
+        play(playing, winds[winds.size - 1..])
+      } else if winds.pop() is not none {
+        playing.click("Take back")
+      }
+    }
+
+    playing.hide()
+    wait(12s)
+    playing.show()
+    expect logged(playing) == written(winds)
+
+    behind.show()
+    is_offered = is_waiting and not winds.is_empty() and winds != link
+    expect behind.is_visible("Undo") == is_offered and behind.address() == "/?pond=1"
+    if is_offered and rng.chance(0.5) {
+      behind.click("Undo")
+    } else if is_waiting {
+      winds = copy link
+    }
+
+    for tab in [playing, behind] { expect logged(tab) == written(winds) }
+    behind.close()
+  }
+}
+
+fn drawn_wind(edit rng: random.Rng) -> Wind {
+  Wind { heading: Heading.n.turned(rng.below(16)), force: rng.between(1, 6) }
+}
+
+type Offer = start_over | back_to_best | link
+
+test "every offer to undo is in sight for ten seconds, and once it's gone it stays gone" {
+  set_time_limit(120s)
+  tab = open_game()
+  tab.store(
+    :local,
+    "sailing-stones",
+    `{"ponds":{"1":{"winds":"241b171b2n","best":99,"best_winds":"241b171b24"}}}`,
+  )
+  match each(Offer.start_over, :back_to_best, :link) {
+    :start_over => tab.click("Start over")
+    :back_to_best => tab.click("Back to my best")
+    :link => tab.visit("/?pond=1&game=24")
+  }
+
+  for shown in [0s, 3s, 6s] {
+    wait(shown)
+    tab.hide()
+    wait(1h)
+    tab.show()
+    expect tab.is_visible("Undo")
+  }
+
+  match each("undone", "dismissed", "left") {
+    "undone" => {
+      tab.click("Undo")
+      expect logged(tab) == "W 5 | NNW 3 | WSW 3 | NNW 3 | NNW 6"
+    }
+    "dismissed" => tab.click("Dismiss")
+    else => wait(11s)
+  }
+
+  tab.hide()
+  tab.show()
+  expect not tab.is_visible("Undo")
 }

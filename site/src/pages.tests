@@ -36,6 +36,8 @@ pub fn winds_of(text: Str) -> List<Wind> {
   })
 }
 
+pub fn written(winds: [Wind]) -> Text { winds.map(it => "{it.heading.label} {it.force}").join(" | ") }
+
 // This is quicker than playing the winds.
 pub fn saved_game(pond: Int, winds: Str) -> BrowserTab {
   tab = open_game(address: "/?pond={pond}")
