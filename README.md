@@ -19,6 +19,7 @@ It's written in Stet, whose pages are experimental, and it has been tried only i
 - **Opening it** gives that pond the link's nights and best match, in place of this browser's, and changes no other pond. Nothing plays back, and a finished game counts toward the best as usual. It's saved at once, and the address becomes the pond's plain one, so a reload or Back doesn't bring the link in again.
 - **A higher best stays.** A link never lowers a best. This browser keeps its best if the link's is lower or missing, and Undo keeps a higher best that the link brought. On a tie, the link's winds replace this browser's, and Undo brings those back.
 - **Undo** is offered for ten seconds, with "Your game has been carried over.", if this browser had played nights there and the link's game is any other, even one that only adds nights.
+- **In a hidden tab,** a link that would offer Undo changes nothing until the tab is first shown, and then meets the game as it stands. If the tab is closed unseen, the game stays. Other links are saved at once.
 - **A damaged link** has winds that can't be read, a game of more than five nights, a best of other than five, or a best without `game=`. It changes nothing saved. The pond opens as this browser had it, at its plain address, and the page says "That link's game can't be read." A link to an unknown pond opens another, and its game is ignored.
 
 ## Going back to a night
@@ -30,7 +31,7 @@ It's written in Stet, whose pages are experimental, and it has been tried only i
 - **An open night isn't saved.** A reload, another pond, or another tab's change to this game closes it.
 - **The best match.** Each pond, and each challenge, keeps the winds of its best score, and a tie keeps the earlier ones. "Back to my best" restores them, and offers an Undo. It's there whenever they differ from the game's, except during a playback or on an open night.
 - **A best that was saved without winds** keeps its score. It takes the winds of the first finished game that equals or beats it, counting the one already saved. Saved winds that don't make their score count as none.
-- **The offer to undo** outlasts opening a night or watching again, and goes with the next change to the game.
+- **The offer to undo** outlasts opening a night or watching again, and goes with the next change to the game. It never runs out while its tab is hidden, and its ten seconds start afresh when the tab is shown.
 
 ## Its limits
 
@@ -84,6 +85,7 @@ These are only tested too:
 - **That the page hands the rules the right things.** Three `tested claim`s in game.stet are checked after each event of the page tests: the player is on the sketch's pond, the playback is of one of the player's own winds, and an open night is one that was played, with no playback running.
 - **That opening a night or moving its clock leaves the game and its save alone,** and that an old best takes the winds of the game that was saved with it. Tests also compare drawn moves in two tabs with a plain list of winds.
 - **That a link gives the same game wherever it's opened.** The same winds on the same pond are proved to give the same trails and score, but it's only tested that an address brings back that pond and those winds. So are the Undo, the plain address, and that making a link or opening a damaged one leaves the save alone. Tests also send drawn games back and forth between two browsers, and compare them with a plain model.
+- **That a link never replaces played nights while its tab is hidden.** Tests open drawn links in hidden tabs while the game goes on in another, and hide each kind of offer to undo.
 - **That the page doesn't lose a game.** Tests play one pond in two tabs, press each button of a finished game, and fill or damage the storage.
 - Which stones are sketched, scores below 100%, that a playback runs to its end, which night a hint faults, forecasts, the log of groundings, how ponds are made, and all that the page draws and says. The page tests read back its figures, and sample pixels of both canvases. Tests count a morning's sounds and see that a hidden tab makes none, but nobody has listened to them.
 

@@ -1,5 +1,6 @@
 // The game that's being played.
 import router
+import tab
 import widgets/toasts
 import ./open_night { OpenNight }
 import ./playback { Playback }
@@ -108,7 +109,7 @@ task follow_address {
 
   if level_in_address() is some(wanted) {
     if wanted.id != @level.id { open(wanted) }
-    follow_game_link()
+    await follow_game_link()
     return
   }
 
@@ -131,6 +132,13 @@ fn follow_game_link() {
   (game, best) = (router.query("game"), router.query("best"))
   if game is none and best is none { return }
   if GameLink.read(game, best) is some(link) {
+    catch_up()
+    if would_lose_nights(link) {
+      // The offer to undo goes with its tab, which could be closed unseen.
+      await until tab.visible
+      catch_up()
+    }
+
     carry_in(link)
   } else {
     toasts.show("That link's game can't be read.", kind: :warning)
@@ -140,11 +148,16 @@ fn follow_game_link() {
   router.replace(address_of(@level))
 }
 
+fn would_lose_nights(link: GameLink) -> Bool {
+  not @season.mornings.is_empty() and @season.winds() != link.winds
+}
+
 fn carry_in(link: GameLink) {
   GameLink { winds, best } = as_link()
+  offers_undo = would_lose_nights(link)
   @season = Season(@puzzle.answer.playa, winds: link.winds)
   save_change(carried_best: link.best)
-  if not winds.is_empty() and winds != link.winds {
+  if offers_undo {
     @discarded = Discarded { winds, best, notice: "Your game has been carried over." }
   }
 }
@@ -161,8 +174,14 @@ live saved_winds = progress.winds_at(@level.id)
 
 // A tab that fell behind would save its old game over the nights that another tab had played.
 task follow_other_tabs {
-  restart on @saved_winds
+  restart on @saved_winds, tab.visible
 
+  catch_up()
+}
+
+// A hidden tab may have been frozen, and not have heard of what the others saved.
+fn catch_up() {
+  progress.read_again()
   winds = @saved_winds else return
   if winds == @season.winds() or progress.is_out_of_date { return }
   @season = Season(@puzzle.answer.playa, winds: winds)
@@ -194,11 +213,14 @@ fn replace_game(winds: [Wind], notice: Str) {
   @discarded = Discarded { winds: before, notice }
 }
 
+// Its ten seconds start afresh each time that the tab is shown.
 task offer_to_undo {
+  run while tab.visible
   restart on @discarded
 
   notice = @discarded?.notice else return
-  if await toasts.show_with_button(notice, "Undo") and @discarded is some(game) {
+  is_pressed = await toasts.show_with_button(notice, "Undo")
+  if @discarded.take() is some(game) and is_pressed {
     @season = Season(@puzzle.answer.playa, winds: game.winds)
     save_change(carried_best: game.best)
   }

@@ -51,6 +51,29 @@ test "the offer to undo waits while its tab is hidden, and runs out once it's sh
   }
 }
 
+test "a tab that was frozen meets the game as it stands, with its link or its offer" {
+  set_time_limit(120s)
+  tab = saved_game(5, four_nights)
+  is_link_in = each(false, true)
+  if not is_link_in { tab.hide() }
+  tab.visit("/?pond=5&game=1g")
+  if is_link_in { tab.hide() }
+  tab.store(:local, "sailing-stones", `{"ponds":{"5":{"winds":"2424"}}}`, is_heard: false)
+  tab.show()
+  expect tab.is_visible("Undo") == not is_link_in
+  if not is_link_in { tab.click("Undo") }
+  expect logged(tab) == "W 5 | W 5"
+}
+
+test "a link that's waiting outlasts a reload of its hidden tab" {
+  first = saved_game(5, four_nights)
+  second = open_hidden("/?pond=5&game=1g")
+  second.reload()
+  expect logged(first) == four_nights
+  second.show()
+  expect logged(first) == "E 4" and second.is_visible(carried)
+}
+
 // Opening a tab is slow, so this takes a few long runs of links.
 test "a link replaces played nights only in sight of the player, who can have them back" {
   set_time_limit(120s)

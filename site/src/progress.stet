@@ -51,6 +51,8 @@ live saved = storage.slot("sailing-stones", Progress {})
 // Whether this tab's latest move couldn't be saved.
 pub live is_out_of_date = @saved.has_failed
 
+pub fn read_again() { @saved.read_again() }
+
 pub fn winds_at(pond: Str) -> List<Wind>? {
   wind_code.decode((try @saved.value.ponds.get(pond)).winds)
 }
