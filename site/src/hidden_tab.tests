@@ -1,8 +1,8 @@
 // Links and offers to undo, in a tab that nobody is looking at.
 import random
 import test_tabs { wait }
-import ./pages { logged, open_game, open_hidden, play, saved_game, winds_of, written }
-import ./rules/wind { Heading, Wind }
+import ./pages { drawn_wind, logged, open_game, open_hidden, play, saved_game, winds_of, written }
+import ./rules/wind { Wind }
 import ./rules/wind_code
 
 with test_tabs
@@ -115,10 +115,6 @@ test "a link replaces played nights only in sight of the player, who can have th
     for tab in [playing, behind] { expect logged(tab) == written(winds) }
     behind.close()
   }
-}
-
-fn drawn_wind(edit rng: random.Rng) -> Wind {
-  Wind { heading: Heading.n.turned(rng.below(16)), force: rng.between(1, 6) }
 }
 
 type Offer = start_over | back_to_best | link

@@ -1,4 +1,5 @@
 // Steps that the page tests share.
+import random
 import test_tabs { BrowserTab, TestColor, css, open_blank_tab, wait }
 import ./paint/frame { Spot }
 import ./paint/sketch
@@ -37,6 +38,10 @@ pub fn winds_of(text: Str) -> List<Wind> {
 }
 
 pub fn written(winds: [Wind]) -> Text { winds.map(it => "{it.heading.label} {it.force}").join(" | ") }
+
+pub fn drawn_wind(edit rng: random.Rng) -> Wind {
+  Wind { heading: Heading.n.turned(rng.below(16)), force: rng.between(1, 6) }
+}
 
 // This is quicker than playing the winds.
 pub fn saved_game(pond: Int, winds: Str) -> BrowserTab {

@@ -1,6 +1,11 @@
 // Several tabs that save to one browser.
+import random
 import test_tabs { BrowserTab, css, open_blank_tab, wait }
-import ./pages { best_in_ponds, logged, text_of }
+import ./pages { best_in_ponds, drawn_wind, logged, play, text_of, written }
+import ./rules/levels { numbered }
+import ./rules/puzzle { Puzzle }
+import ./rules/wind { Wind }
+import ./rules/wind_code
 
 with test_tabs
 
@@ -64,4 +69,66 @@ test "links that replace two ponds' games at once both keep their nights and the
   expect logged(first) == "W 5 | NNW 3 | WSW 3 | NNW 3 | NW 5"
   expect text_of(fifth, "#score") == "100% match" and text_of(first, "#score") == "85% match"
   expect best_in_ponds(first) == "85% | 100%"
+}
+
+// The model of a pond's game.
+data Game { pond: Int, winds: List<Wind> = [], best: Int? = none }
+
+fn Game.set_winds(edit self, take winds: List<Wind>) {
+  if Puzzle(numbered[@pond - 1].recipe).score(winds) is some(score) {
+    @best = max(score, @best else 0)
+  }
+
+  @winds = winds
+}
+
+// Plays a night, takes one back or starts over.
+fn Game.move(edit self, tab: BrowserTab, edit rng: random.Rng) {
+  if @winds.is_empty() or (@winds.size < 5 and rng.chance(0.7)) {
+    wind = drawn_wind(edit rng)
+    play(tab, [wind])
+    @set_winds(@winds + [wind])
+  } else if @winds.size == 5 and rng.chance(0.5) {
+    tab.click("Start over")
+    @set_winds([])
+  } else {
+    tab.click("Take back")
+    @set_winds(@winds[..@winds.size - 1].list())
+  }
+}
+
+fn bests_of(games: [Game]) -> Text {
+  games.filter_map(game => game.best.map(best => "{best}%")).join(" | ")
+}
+
+// Opening a tab is slow, so this takes a few long runs of moves.
+test "whatever tabs do to different ponds at the same moment, it's all kept" {
+  set_time_limit(120s)
+  var rng = random.new(each(0..2))
+  var games = [1, 2, 3].map(pond => Game { pond })
+  var stored = Stored()
+  tabs = games.map(game => open_apart(game.pond, stored, "/?pond={game.pond}"))
+  for _ in 0..6 {
+    for i, tab in tabs {
+      if rng.chance(0.3) {
+        games[i].set_winds(List.filled_by(rng.between(4, 5), _ => drawn_wind(edit rng)))
+        tab.visit("/?pond={games[i].pond}&game={wind_code.encode(games[i].winds)}")
+      } else {
+        games[i].move(tab, edit rng)
+      }
+    }
+
+    var order = tabs.list()
+    rng.shuffle(edit order)
+    stored = meet(order, stored)
+    for i, tab in tabs { expect logged(tab) == written(games[i].winds) }
+  }
+
+  later = open_apart(0, stored, "/")
+  for game in games {
+    later.visit("/?pond={game.pond}")
+    expect logged(later) == written(game.winds)
+  }
+
+  for tab in [later, tabs[0]] { expect best_in_ponds(tab) == bests_of(games) }
 }
