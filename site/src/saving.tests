@@ -1,7 +1,7 @@
 // Several tabs that save to one browser.
 import random
 import test_tabs { BrowserTab, css, open_blank_tab, wait }
-import ./pages { best_in_ponds, drawn_wind, logged, play, text_of, written }
+import ./pages { best_in_ponds, drawn_wind, logged, open_game, play, text_of, winds_of, written }
 import ./rules/levels { numbered }
 import ./rules/puzzle { Puzzle }
 import ./rules/wind { Wind }
@@ -131,4 +131,24 @@ test "whatever tabs do to different ponds at the same moment, it's all kept" {
   }
 
   for tab in [later, tabs[0]] { expect best_in_ponds(tab) == bests_of(games) }
+}
+
+const not_saved = "Your changes couldn't be saved on this device."
+
+test "a tab whose save failed saves again once there's room, and keeps another tab's pond" {
+  set_time_limit(120s)
+  first = open_game(address: "/?pond=5")
+  play(first, winds_of("ESE 4"))
+  first.set_storage_full(true)
+  play(first, winds_of("SW 4"))
+  expect first.is_visible(not_saved)
+  first.click("Dismiss")
+  first.set_storage_full(false)
+  play(open_game(address: "/?pond=2"), winds_of("E 2"))
+  play(first, winds_of("SSE 3 | WSW 3 | S 6"))
+  first.reload()
+  expect logged(first) == "ESE 4 | SW 4 | SSE 3 | WSW 3 | S 6"
+  expect text_of(first, "#score") == "100% match" and best_in_ponds(first) == "100%"
+  first.visit("/?pond=2")
+  expect logged(first) == "E 2"
 }
