@@ -1,7 +1,9 @@
 // Several tabs that save to one browser.
 import random
 import test_tabs { BrowserTab, css, open_blank_tab, wait }
-import ./pages { best_in_ponds, drawn_wind, logged, open_game, play, text_of, winds_of, written }
+import ./pages {
+  best_in_ponds, drawn_wind, logged, open_game, open_hidden, play, text_of, winds_of, written,
+}
 import ./rules/levels { numbered }
 import ./rules/puzzle { Puzzle }
 import ./rules/wind { Wind }
@@ -151,4 +153,58 @@ test "a tab whose save failed saves again once there's room, and keeps another t
   expect text_of(first, "#score") == "100% match" and best_in_ponds(first) == "100%"
   first.visit("/?pond=2")
   expect logged(first) == "E 2"
+}
+
+// This keeps the page, and so whatever it hasn't saved.
+fn go_to(tab: BrowserTab, pond: Int) {
+  tab.click("Ponds")
+  tab.click(css("a b", text: "{pond}. {numbered[pond - 1].title}"))
+}
+
+type Step = move(pond: Int) | fill | free
+
+// One tab plays ponds 1 and 2, and another plays pond 3. A tab that only looks on shows what's
+// saved.
+test "whenever storage fills, a move that has room saves all that its tab has played" {
+  set_time_limit(120s)
+  var rng = random.new(each(0..3))
+  var games = [1, 2, 3].map(pond => Game { pond })
+  players = [open_game(address: "/?pond=1"), open_game(address: "/?pond=3")]
+  onlookers = games.map(game => open_hidden("/?pond={game.pond}"))
+  for i, edit game in games {
+    game.set_winds(List.filled_by(4, _ => drawn_wind(edit rng)))
+    onlookers[i].visit("/?pond={game.pond}&game={wind_code.encode(game.winds)}")
+  }
+
+  var saved = copy games
+  var steps = List<Step>()
+  for _ in 0..2 {
+    for change in [Step.fill, :free] {
+      var moves = [1, 2, 3].map(pond => Step.move(pond))
+      rng.shuffle(edit moves)
+      steps += [change] + moves[..rng.between(2, 3)].list()
+    }
+  }
+
+  var is_full = false
+  for step in steps {
+    :move(pond) = step else {
+      is_full = step == :fill
+      for tab in players { tab.set_storage_full(is_full) }
+      continue
+    }
+
+    tab = players[pond / 3]
+    if tab.address() != "/?pond={pond}" { go_to(tab, pond) }
+    expect logged(tab) == written(games[pond - 1].winds)
+    games[pond - 1].move(tab, edit rng)
+    expect tab.is_visible(not_saved) == is_full
+    for i, game in games {
+      if not is_full and game.pond / 3 == pond / 3 { saved[i] = game }
+    }
+
+    for i, onlooker in onlookers { expect logged(onlooker) == written(saved[i].winds) }
+  }
+
+  expect best_in_ponds(open_game()) == bests_of(saved)
 }
