@@ -33,6 +33,12 @@ It's written in Stet, whose pages are experimental, and it has been tried only i
 - **A best that was saved without winds** keeps its score. It takes the winds of the first finished game that equals or beats it, counting the one already saved. Saved winds that don't make their score count as none.
 - **The offer to undo** outlasts opening a night or watching again, and goes with the next change to the game. It never runs out while its tab is hidden, and its ten seconds start afresh when the tab is shown.
 
+## Saving
+
+- **Each pond is saved by itself,** so changes to different ponds are all kept, however close together they come.
+- **If a save fails,** the page says "Your changes couldn't be saved on this device.", and the tab keeps the change while it's open. Once there's room, its next move on any pond saves all that it couldn't save before, and the warning goes.
+- **What older versions saved** is still read, and is never changed. If a tab that still runs one plays a pond, that game takes the place of this version's, and the higher best stays.
+
 ## Its limits
 
 The owner has settled that these stay as they are.
@@ -41,6 +47,7 @@ The owner has settled that these stay as they are.
 - **A night of a sketch can be blank.** About 1 wild or daily pond in 180 has a night that moves none of the sketched stones, such as the fifth of wild-294. It can still be matched, but nothing tells the player that the night is blank.
 - **The forecast doesn't allow for grounding.** Its red "too much at 11:06" assumes that the sheet is still moving then. With random winds about 1 in 4 such splits doesn't come as forecast, as for Ida on pond 5 with a first wind of N 3.
 - **A wind that's taken back is forgotten,** once the aim moves on. To change a night and keep the later winds, open it.
+- **If two tabs change one pond at once, or while saving fails, either change may stand.**
 - **"Ponds" doesn't list every saved game.** A wild pond, a challenge or an earlier day's pond keeps its game, but only its address leads back to it.
 
 These were found in review, and the owner hasn't asked for them to be fixed.
@@ -48,15 +55,15 @@ These were found in review, and the owner hasn't asked for them to be fixed.
 - **A graphics restart blanks the sketch and blackens the ground,** as after a driver's reset. A reload brings them back, and no game is lost.
 - **High contrast shows three stars for any score,** in the verdict and in "Ponds". Its dark themes also dim the sketch.
 - **A killed browser can lose its latest moves.** The page saves each at once, but the browser may take a minute to put it on disk.
-- **One unreadable value hides every saved game,** with no notice. The page then starts afresh.
-- **A tab that runs an older version can drop a best's winds.** A move in the first version keeps every best score, but drops the winds of all of them.
+- **One unreadable value in an older version's save hides every game in it,** with no notice. In what this version saves, it hides only its own pond's, and the next move there saves over it.
+- **A tab that runs an older version can drop a best's winds.** A move in the first version keeps every best score, but drops the winds of those that this version hasn't saved since. An older version's tab doesn't see this version's moves, either.
 - **A link that's cut short between winds is taken as whole.** It brings the nights that are left, with the usual Undo.
 - **Going to another pond ends the offer to undo,** even if you come straight back.
 - **The offer to undo can cover the turning buttons** on a phone that's held sideways, so a tap that's meant for one can press Undo.
 
 ## The rules that it keeps
 
-These are proved for every pond, wind and layout of stones. A tick is one step of a morning, which is six minutes on its clock. The proofs cover the game's rules, and not the browser's storage or what the page draws. REVIEWS.md lists known bugs in those, including ways to lose a game or a best score.
+These are proved for every pond, wind and layout of stones. A tick is one step of a morning, which is six minutes on its clock. The proofs cover the game's rules, and not the browser's storage or what the page draws. The limits above include ways to lose a game or a best score there.
 
 - **A season is made of ticks, and nothing else.** Each morning begins with its own night's ice and with the stones as they were left, and is exactly 50 ticks on that pond. So the rules below hold for whole games. The same winds always give the same season, and the playback runs those same ticks.
 - **A stone moves only while ice is pushing it.** In each tick, a stone that's held by a floating sheet takes the same step as that sheet, and every other stone stays where it is. A held stone is always inside its sheet, or within 10 cm of its edge both east to west and north to south. A loose stone is caught just when it's inside a floating sheet as a tick begins. It stays with that sheet or a piece of it, and is let go only when that splits.
@@ -70,8 +77,9 @@ These are proved for every pond, wind and layout of stones. A tick is one step o
 - **The clock shows only moments that really happened.** After 7:00 it gives the played morning at that tick, whatever the aim. At 7:00 it gives the ice and the stones as that morning found them. Moving it leaves the aim alone.
 - **Recording a game never lowers a best score, and the winds kept with a best make that score.** A finished game becomes the best just when there's none yet, when it scores higher, or when it ties a best that has no winds. Winds that come from a save are checked by playing them, before they're offered.
 - **Taking in a link never lowers a best score, and alters no other pond's part of the save.** The link's best takes the place of this browser's just when it scores at least as much, and its score comes from playing its winds. Once a link's winds have been read, it's accepted just when it has a game of at most five nights, and its best, if it has one, has five.
+- **What a tab stores for a pond opens as that tab has it, and lowers no best that's stored.** A change that had to wait for room doesn't undo other winds that another tab has saved for that pond meanwhile. What an older version saved for a pond is taken as it is, until this version changes that pond.
 
-Those last two rules are proved of how a best is chosen, and of one tab's change to a save that it can read. It's only tested that every finished game and link is put to them, and that the best they choose is saved. So is writing winds as text and reading them back, for both saves and links, including which text counts as unreadable.
+Those last three rules are proved of how a best is chosen, and of what one tab makes of the saves that it has read. The compiler checks that just one function writes to storage. It's only tested that every finished game and link is put to those rules, that a tab reads a pond's save again before it writes it, and that what they choose is stored under that pond's key alone. So is writing winds as text and reading them back, for both saves and links, including which text counts as unreadable.
 
 The proofs stop at some geometry that's only tested:
 
@@ -86,7 +94,8 @@ These are only tested too:
 - **That opening a night or moving its clock leaves the game and its save alone,** and that an old best takes the winds of the game that was saved with it. Tests also compare drawn moves in two tabs with a plain list of winds.
 - **That a link gives the same game wherever it's opened.** The same winds on the same pond are proved to give the same trails and score, but it's only tested that an address brings back that pond and those winds. So are the Undo, the plain address, and that making a link or opening a damaged one leaves the save alone. Tests also send drawn games back and forth between two browsers, and compare them with a plain model.
 - **That a link never replaces played nights while its tab is hidden.** Tests open drawn links in hidden tabs while the game goes on in another, and hide each kind of offer to undo.
-- **That the page doesn't lose a game.** Tests play one pond in two tabs, press each button of a finished game, and fill or damage the storage.
+- **That no tab's change to one pond undoes another tab's change to a different one.** Tests give three tabs a copy of the storage each, as a browser does, and land their drawn moves in any order.
+- **That the page doesn't lose a game.** Tests play one pond in two tabs, press each button of a finished game, damage the storage, and fill and free it between drawn moves.
 - Which stones are sketched, scores below 100%, that a playback runs to its end, which night a hint faults, forecasts, the log of groundings, how ponds are made, and all that the page draws and says. The page tests read back its figures, and sample pixels of both canvases. Tests count a morning's sounds and see that a hidden tab makes none, but nobody has listened to them.
 
 Apart from those checks on a saved best's winds and on a link's, none of these rules depends on a check at run time. Sums and indexes that aren't proved safe are checked as the page runs. If such a check failed, the move would stop with an error, and it isn't proved that this can't happen.
@@ -102,9 +111,9 @@ Apart from those checks on a saved best's winds and on a link's, none of these r
 
 ## The code
 
-- site/src/rules/ has no vars or views. morning.stet is the heart of it, and has most of the claims. laws.stet defines their terms, season.stet carries them over to whole games, best.stet says which game is the best, and game_link.stet reads a link's game. It's all in whole millimeters, so a link draws the same trails on any device. Saved games and links hold only winds, so a change to the rules or to how ponds are made would change what they mean.
+- site/src/rules/ has no vars or views. morning.stet is the heart of it, and has most of the claims. laws.stet defines their terms, season.stet carries them over to whole games, best.stet says which game is the best, game_link.stet reads a link's game, and saves.stet says which of a pond's saves stands. It's all in whole millimeters, so a link draws the same trails on any device. Saved games and links hold only winds, so a change to the rules or to how ponds are made would change what they mean.
 - site/src/paint/ draws on the canvases.
-- site/src/game.stet has the state, and the other files there are the page's parts.
+- site/src/game.stet has the state, progress.stet keeps it in the browser, and the other files there are the page's parts.
 
 The page uses Stet's look, icons, dialogs, toasts and shortcuts. It leaves out these parts:
 

@@ -7,6 +7,7 @@ import ./keys
 import ./logbook { Logbook }
 import ./notebook { Notebook }
 import ./pond_picker { PondPicker }
+import ./progress
 import ./sound { Loudspeaker, WebAudio }
 import ./stage { Stage }
 import ./verdict { Verdict }
@@ -14,6 +15,9 @@ import ./wind_panel { WindPanel }
 
 // The built page can be served from any folder.
 const config = site.Config { base: "./" }
+
+// Nothing is stored but by saving one pond, so no write can carry an old copy of another.
+claim never uses Storage.set except [progress.save]
 
 with Loudspeaker = WebAudio {}
 

@@ -2,7 +2,8 @@
 import random
 import test_tabs { BrowserTab, css, wait }
 import ./pages {
-  best_in_ponds, link_from, logged, open_game, play, saved_game, saved_text, text_of, winds_of,
+  best_in_ponds, link_from, logged, open_game, play, saved_for, saved_game, stored_in, text_of,
+  winds_of,
 }
 import ./rules/levels { numbered }
 import ./rules/puzzle { Puzzle }
@@ -28,7 +29,7 @@ test "a link opens at the next night, and neither a reload nor Back brings it in
   tab = open_game(address: "/?pond=5&game=1h1613")
   expect tab.is_visible("Night 4 of 5") and logged(tab) == "ESE 4 | SW 3 | SSE 3"
   expect tab.address() == "/?pond=5" and not tab.is_visible("Undo") and not tab.is_visible("Skip")
-  expect saved_text(tab) == `{"ponds":{"5":{"winds":"1h1613"}}}`
+  expect saved_for(tab, 5) == `{"visit":{"winds":"1h1613"}}` and stored_in(tab).size == 1
   play(tab, winds_of("WSW 3 | S 6"))
   expect text_of(tab, "#score") == "83% match"
   tab.reload()
@@ -64,8 +65,7 @@ test "a link with no nights still brings its best match" {
 
 test "a link's finished game counts toward the best" {
   tab = open_game(address: "/?pond=5&game=1h1m13182g{each("", "&best=1g1m13182g")}")
-  expect saved_text(tab)
-    == `{"ponds":{"5":{"winds":"1h1m13182g","best":86,"best_winds":"1h1m13182g"}}}`
+  expect saved_for(tab, 5) == `{"visit":{"winds":"1h1m13182g","best":86,"best_winds":"1h1m13182g"}}`
 }
 
 test "a tab that shows the pond follows a link that's opened in another" {
@@ -97,12 +97,13 @@ test "a link whose best is lower or missing brings its nights, and the higher be
     "/?pond=1&game=241b{each("", "&best=241b171b26")}",
   )
   expect logged(tab) == "W 5 | NNW 3" and best_in_ponds(tab) == "99%"
-  expect saved_text(tab) == `{"ponds":{"1":{"winds":"241b",` + best + "}}}"
+  expect saved_for(tab, 1) == `{"visit":{"winds":"241b",` + best + `},"replaces":""}`
 }
 
 test "an old best takes the winds of the game that a link replaces" {
   tab = open_over(`"1":{"winds":"241b171b24","best":99}`, "/?pond=1&game=&best=241b171b26")
-  expect saved_text(tab) == `{"ponds":{"1":{"winds":"","best":99,"best_winds":"241b171b24"}}}`
+  expect saved_for(tab, 1)
+    == `{"visit":{"winds":"","best":99,"best_winds":"241b171b24"},"replaces":"241b171b24"}`
 }
 
 test "a link's best takes the place of one that's as good" {
@@ -126,7 +127,7 @@ test "a damaged link says so, and the pond opens as it was" {
   set_time_limit(120s)
   tab = open_game(address: "/?pond=4")
   play(tab, winds_of("S 2"))
-  saved = saved_text(tab)
+  saved = stored_in(tab)
   for rest in [
     "&game=1k1",
     "&game=2o",
@@ -138,7 +139,7 @@ test "a damaged link says so, and the pond opens as it was" {
   ] {
     tab.visit("/?pond=4{rest}")
     expect tab.is_visible("Night 2 of 5") and logged(tab) == "S 2" and tab.address() == "/?pond=4"
-    expect tab.is_visible(unreadable) and saved_text(tab) == saved
+    expect tab.is_visible(unreadable) and stored_in(tab) == saved
   }
 
   tab.reload()
@@ -151,7 +152,7 @@ test "a link to an unknown pond, or to none, gives its game to no other" {
   tab = open_game(address: "/?{pond}game={each("1k1618", "2o")}")
   expect tab.is_visible("That link doesn't lead to a pond, so here's another.") == (pond != "")
   expect tab.address() == "/?pond=1" and tab.is_visible("Night 1 of 5")
-  expect not tab.is_visible(unreadable) and saved_text(tab) is none
+  expect not tab.is_visible(unreadable) and stored_in(tab).is_empty()
 }
 
 test "a link that replaces a game can be undone, and no other pond changes" {
@@ -160,12 +161,12 @@ test "a link that replaces a game can be undone, and no other pond changes" {
   play(tab, winds_of("W 5 | NNW 3 | WSW 3 | NNW 3 | NW 5"))
   tab.visit("/?pond=4")
   play(tab, winds_of("S 2"))
-  saved = saved_text(tab)
+  saved = stored_in(tab)
   tab.visit("/?pond=4&game=1k1618")
   expect tab.is_visible("Night 4 of 5") and logged(tab) == "S 4 | SW 3 | W 3"
   expect tab.is_visible(carried)
   tab.click("Undo")
-  expect tab.is_visible("Night 2 of 5") and logged(tab) == "S 2" and saved_text(tab) == saved
+  expect tab.is_visible("Night 2 of 5") and logged(tab) == "S 2" and stored_in(tab) == saved
   tab.reload()
   expect tab.is_visible("Night 2 of 5") and logged(tab) == "S 2"
   tab.visit("/?pond=1")
@@ -203,7 +204,8 @@ test "Undo brings back the winds of a best that the link only equaled" {
     "/?pond=1&game=24&best=241b171b2n",
   )
   tab.click("Undo")
-  expect saved_text(tab) == `{"ponds":{"1":{"winds":"241b171b26","best":85` + best_winds + "}}}"
+  expect saved_for(tab, 1)
+    == `{"visit":{"winds":"241b171b26","best":85` + best_winds + `},"replaces":"241b171b26"}`
 }
 
 test "Undo keeps a higher best that the link brought" {
@@ -264,14 +266,14 @@ test "links that go back and forth between two browsers give each the other's ga
 
     game = wind_code.encode(kept[to].winds)
     best = wind_code.encode(kept[to].best else [])
-    expect saved_text(tabs[to])
-      == `{"ponds":{"1":{"winds":"`
+    expect saved_for(tabs[to], 1)
+      == `{"visit":{"winds":"`
         + game
         + `","best":`
         + "{max(sent, own)}"
         + `,"best_winds":"`
         + best
-        + `"}}}`
+        + `"}}`
   }
 }
 

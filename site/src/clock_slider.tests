@@ -1,7 +1,7 @@
 import test_tabs { BrowserTab, css, open_blank_tab, wait }
 import ./open_night { OpenNight }
 import ./pages {
-  aim, color_on_pond, open_game, play, saved_game, saved_text, text_of, wind_shown, winds_of,
+  aim, color_on_pond, open_game, play, saved_game, stored_in, text_of, wind_shown, winds_of,
 }
 import ./paint/frame { Spot, spot_of }
 import ./rules/levels { numbered }
@@ -57,7 +57,7 @@ test "the pond follows the clock, a new aim returns it to 7:00, and the game is 
   tab = open_game(address: "/?pond=4")
   play(tab, winds_of(three_nights))
   aim(tab, Wind { heading: :n, force: 1 })
-  saved = saved_text(tab)
+  saved = stored_in(tab)
   tab.click("Trace")
   tab.press("1")
   expect time_shown(tab) == "7:00" and tab.has_text(css("#status"), "split around Karen at 8:42")
@@ -83,7 +83,7 @@ test "the pond follows the clock, a new aim returns it to 7:00, and the game is 
     expect tab.is_visible("Night 4 of 5") and wind_shown(tab) == "Toward N | Force 1"
   }
 
-  expect saved_text(tab) == saved and tab.count(css("#clock")) == 0
+  expect stored_in(tab) == saved and tab.count(css("#clock")) == 0
 }
 
 fn colors_along(tab: BrowserTab, trails: [Point]) -> List<Text> {

@@ -181,9 +181,9 @@ task follow_other_tabs {
 
 // A hidden tab may have been frozen, and not have heard of what the others saved.
 fn catch_up() {
-  progress.read_again()
+  progress.read_again(@level.id)
   winds = @saved_winds else return
-  if winds == @season.winds() or progress.is_out_of_date { return }
+  if winds == @season.winds() { return }
   @season = Season(@puzzle.answer.playa, winds: winds)
   forget_the_moment()
 }

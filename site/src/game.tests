@@ -1,6 +1,6 @@
 import random
 import test_tabs
-import ./pages { logged, open_game, play, saved_game, saved_text, text_of, winds_of, written }
+import ./pages { logged, open_game, play, saved_game, stored_in, text_of, winds_of, written }
 import ./rules/levels { numbered }
 import ./rules/puzzle { Puzzle }
 import ./rules/wind { Heading, Wind }
@@ -41,11 +41,11 @@ test "whichever tab goes back to a night, both have the game and the best that i
         winds[night] = drawn
       }
       :look => {
-        saved = saved_text(tab)
+        saved = stored_in(tab)
         tab.press("{night + 1}")
         tab.press("left")
         tab.type("Clock", "{rng.between(1, 50)}")
-        expect saved_text(tab) == saved
+        expect stored_in(tab) == saved
       }
       :take_back => {
         tab.click("Take back")

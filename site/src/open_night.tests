@@ -1,7 +1,6 @@
 import test_tabs { css, wait }
 import ./pages {
-  aim, color_on_pond, logged, open_game, play, saved_game, saved_text, text_of, wind_shown,
-  winds_of,
+  aim, color_on_pond, logged, open_game, play, saved_game, stored_in, text_of, wind_shown, winds_of,
 }
 import ./paint/frame { Spot }
 
@@ -16,7 +15,7 @@ test "a night opens with its own wind, forecast and report, and closes to the ai
   set_time_limit(120s)
   tab = saved_game(4, "S 4 | SW 3 | W 3")
   aim(tab, Wind { heading: :n, force: 1 })
-  saved = saved_text(tab)
+  saved = stored_in(tab)
   tab.click(night_button(2))
   tab.click(night_button(1))
   expect tab.is_visible("Night 1 of 5") and wind_shown(tab) == "Toward S | Force 4"
@@ -36,7 +35,7 @@ test "a night opens with its own wind, forecast and report, and closes to the ai
   tab.click("Leave it")
   expect tab.is_visible("Night 4 of 5") and wind_shown(tab) == "Toward N | Force 1"
   expect tab.has_text(css("#status"), "Morning 3:") and tab.count(css("li.open")) == 0
-  expect logged(tab) == "S 4 | SW 3 | W 3" and saved_text(tab) == saved
+  expect logged(tab) == "S 4 | SW 3 | W 3" and stored_in(tab) == saved
   expect tab.count(css(".logbook li button")) == 3 and tab.is_enabled("Take back")
 }
 

@@ -37,13 +37,15 @@ pub fn winds_of(text: Str) -> List<Wind> {
   })
 }
 
-pub fn written(winds: [Wind]) -> Text { winds.map(it => "{it.heading.label} {it.force}").join(" | ") }
+pub fn written(winds: [Wind]) -> Text {
+  winds.map(it => "{it.heading.label} {it.force}").join(" | ")
+}
 
 pub fn drawn_wind(edit rng: random.Rng) -> Wind {
   Wind { heading: Heading.n.turned(rng.below(16)), force: rng.between(1, 6) }
 }
 
-// This is quicker than playing the winds.
+// This is quicker than playing the winds. It's saved as an older version would save it.
 pub fn saved_game(pond: Int, winds: Str) -> BrowserTab {
   tab = open_game(address: "/?pond={pond}")
   code = wind_code.encode(winds_of(winds))
@@ -53,7 +55,17 @@ pub fn saved_game(pond: Int, winds: Str) -> BrowserTab {
 
 pub fn logged(tab: BrowserTab) -> Text { text_of(tab, ".logbook li b") }
 pub fn wind_shown(tab: BrowserTab) -> Text { text_of(tab, "output b") }
-pub fn saved_text(tab: BrowserTab) -> Text? { tab.stored(:local, "sailing-stones") }
+
+// All that a browser has in its storage, by key.
+pub type Stored = Map<Text, Text>
+
+pub fn stored_in(tab: BrowserTab) -> Stored {
+  Map.of(tab.stored_keys(:local), key => (key, tab.stored(:local, key) else panic("it has gone")))
+}
+
+pub fn saved_for(tab: BrowserTab, pond: Int) -> Text? {
+  tab.stored(:local, "sailing-stones/{pond}")
+}
 
 pub fn best_in_ponds(tab: BrowserTab) -> Text {
   tab.click("Ponds")

@@ -1,5 +1,5 @@
 import test_tabs { css }
-import ./pages { link_from, logged, open_game, play, saved_game, saved_text, text_of, winds_of }
+import ./pages { link_from, logged, open_game, play, saved_game, stored_in, text_of, winds_of }
 import ./rules/wind { Wind }
 
 with test_tabs
@@ -44,13 +44,13 @@ test "a broken address says so, and opens a pond that exists" {
 test "a link has the played winds, making it changes nothing, and another browser can open it" {
   set_time_limit(120s)
   tab = open_game(address: "/?pond=5")
-  expect link_from(tab) == "/?pond=5&game=" and saved_text(tab) is none
+  expect link_from(tab) == "/?pond=5&game=" and stored_in(tab).is_empty()
   expect tab.is_visible("Link copied") and (tab.copied() else "").starts_with("http")
   play(tab, winds_of("ESE 4 | SW 3 | SSE 3"))
-  saved = saved_text(tab)
+  saved = stored_in(tab)
   link = link_from(tab)
   expect link == "/?pond=5&game=1h1613"
-  expect saved_text(tab) == saved and tab.address() == "/?pond=5"
+  expect stored_in(tab) == saved and tab.address() == "/?pond=5"
   expect logged(open_game(address: link, browser: "laptop")) == "ESE 4 | SW 3 | SSE 3"
 }
 
@@ -80,10 +80,10 @@ test "a link has a best only if there are winds that make it" {
     (`"best":99`, ""),
     (`"best":99,"best_winds":"241b171b00"`, ""),
   )
-  saved = `{"ponds":{"1":{"winds":"241b171b26",` + best + "}}}"
   tab = open_game()
-  tab.store(:local, "sailing-stones", saved)
-  expect link_from(tab) == "/?pond=1&game=241b171b26{ending}" and saved_text(tab) == saved
+  tab.store(:local, "sailing-stones", `{"ponds":{"1":{"winds":"241b171b26",` + best + "}}}")
+  saved = stored_in(tab)
+  expect link_from(tab) == "/?pond=1&game=241b171b26{ending}" and stored_in(tab) == saved
 }
 
 test "a link from an open night has the winds that were played, and leaves it open" {

@@ -1,6 +1,6 @@
 import random
 import test_tabs { BrowserTab, css, wait }
-import ./pages { answer_to, best_in_ponds, logged, open_game, play, saved_text, text_of, winds_of }
+import ./pages { answer_to, best_in_ponds, logged, open_game, play, saved_for, text_of, winds_of }
 import ./rules/wind { Wind }
 
 with test_tabs
@@ -64,7 +64,7 @@ test "a game that the first version saved still opens, with the same winds and m
   expect text_of(tab, ".verdict li")
     == "Agnes 66% | Bea 72% | Cora 84% | Diane 57% | Edith 88% | Ida 86% | June 84% | Karen 100%"
   tab.click("Take back")
-  expect tab.stored(:local, "sailing-stones") == `{"ponds":{"5":{"winds":"1h1m130z","best":99}}}`
+  expect saved_for(tab, 5) == `{"visit":{"winds":"1h1m130z","best":99},"replaces":"1h1m130z2g"}`
 }
 
 test "a worse match in one tab doesn't lose the other's best" {
@@ -101,16 +101,24 @@ test "taking back a night in an old tab doesn't erase the nights that another ha
 test "a morning plays on while another tab saves a different pond, but not once it's taken back" {
   tab = open_game()
   tab.click("Let it blow")
-  tab.store(:local, "sailing-stones", `{"ponds":{"1":{"winds":"0k"},"2":{"winds":"24"}}}`)
+  tab.store(:local, "sailing-stones/2", `{"visit":{"winds":"24"}}`)
   expect tab.is_visible("Morning 1 of 5")
-  tab.store(:local, "sailing-stones", `{"ponds":{"1":{"winds":""},"2":{"winds":"24"}}}`)
+  tab.store(:local, "sailing-stones/1", `{"visit":{"winds":""}}`)
   expect tab.is_visible("Night 1 of 5")
 }
 
 test "an open game outlasts a save that's been cleared or damaged" {
   tab = open_game()
   play(tab, answer_to(1)[..1])
-  tab.store(:local, "sailing-stones", each("\{}", "[", `{"ponds":{"1":{"winds":"zz"}}}`))
+  (key, text) = each(
+    ("sailing-stones", "\{}"),
+    ("sailing-stones", "["),
+    ("sailing-stones", `{"ponds":{"1":{"winds":"zz"}}}`),
+    ("sailing-stones/1", "\{}"),
+    ("sailing-stones/1", "["),
+    ("sailing-stones/1", `{"visit":{"winds":"zz"}}`),
+  )
+  tab.store(:local, key, text)
   expect text_of(tab, "li b") == "W 5"
 }
 
@@ -120,7 +128,7 @@ test "a night that couldn't be saved outlasts another tab's save" {
   tab.set_storage_full(true)
   play(tab, answer_to(1)[1..2])
   tab.set_storage_full(false)
-  tab.store(:local, "sailing-stones", `{"ponds":{"1":{"winds":"24"},"2":{"winds":"24"}}}`)
+  tab.store(:local, "sailing-stones/2", `{"visit":{"winds":"24"}}`)
   expect text_of(tab, "li b") == "W 5 | NNW 3"
 }
 
@@ -194,8 +202,7 @@ test "the best match comes back after a worse one and a reload, and that can be 
   expect text_of(tab, "#score") == "32% match"
   tab.reload()
   expect best_in_ponds(tab) == "86%"
-  expect saved_text(tab)
-    == `{"ponds":{"5":{"winds":"1g1m13182g","best":86,"best_winds":"1h1m13182g"}}}`
+  expect saved_for(tab, 5) == `{"visit":{"winds":"1g1m13182g","best":86,"best_winds":"1h1m13182g"}}`
   tab.click(back)
   expect logged(tab) == "ESE 4 | SW 4 | SSE 3 | W 3 | S 6" and text_of(tab, "#score") == "86% match"
   expect not tab.is_visible(back)

@@ -2,7 +2,8 @@
 import random
 import test_tabs { BrowserTab, css, open_blank_tab, wait }
 import ./pages {
-  best_in_ponds, drawn_wind, logged, open_game, open_hidden, play, text_of, winds_of, written,
+  Stored, best_in_ponds, drawn_wind, logged, open_game, open_hidden, play, saved_for, saved_game,
+  stored_in, text_of, winds_of, written,
 }
 import ./rules/levels { numbered }
 import ./rules/puzzle { Puzzle }
@@ -10,13 +11,6 @@ import ./rules/wind { Wind }
 import ./rules/wind_code
 
 with test_tabs
-
-// All that a browser has in its storage, by key.
-type Stored = Map<Text, Text>
-
-fn stored_in(tab: BrowserTab) -> Stored {
-  Map.of(tab.stored_keys(:local), key => (key, tab.stored(:local, key) else panic("it has gone")))
-}
 
 // A real tab works on its own copy of the storage, and hears of others' writes a moment later. So
 // each of the tabs that act at once has a browser to itself here, until `meet`.
@@ -77,7 +71,7 @@ test "links that replace two ponds' games at once both keep their nights and the
 data Game { pond: Int, winds: List<Wind> = [], best: Int? = none }
 
 fn Game.set_winds(edit self, take winds: List<Wind>) {
-  if Puzzle(numbered[@pond - 1].recipe).score(winds) is some(score) {
+  if winds.size == 5 and Puzzle(numbered[@pond - 1].recipe).score(winds) is some(score) {
     @best = max(score, @best else 0)
   }
 
@@ -207,4 +201,54 @@ test "whenever storage fills, a move that has room saves all that its tab has pl
   }
 
   expect best_in_ponds(open_game()) == bests_of(saved)
+}
+
+test "a change that had to wait leaves another tab's later game alone, and still saves its best" {
+  set_time_limit(120s)
+  first = open_game(address: "/?pond=1&game=241b171b")
+  first.set_storage_full(true)
+  play(first, winds_of("W 5"))
+  go_to(first, 2)
+  first.set_storage_full(false)
+  second = open_game(address: "/?pond=1")
+  second.click("Take back")
+  play(first, winds_of("E 2"))
+  second.reload()
+  expect logged(second) == "W 5 | NNW 3 | WSW 3" and best_in_ponds(second) == "99%"
+}
+
+test "a move keeps what another tab has saved, though it hasn't heard of that yet" {
+  tab = open_game(address: "/?pond=1")
+  best = `"best":99,"best_winds":"241b171b24"`
+  tab.store(:local, "sailing-stones/1", `{"visit":{"winds":"",` + best + "}}", is_heard: false)
+  play(tab, winds_of("W 5"))
+  expect saved_for(tab, 1) == `{"visit":{"winds":"24",` + best + "}}"
+}
+
+test "a tab that still runs an older version changes just the games that it plays" {
+  set_time_limit(120s)
+  tab = saved_game(1, "W 5 | NNW 3 | WSW 3 | NNW 3")
+  play(tab, winds_of("W 5"))
+  tab.store(:local, "sailing-stones", `{"ponds":{"1":{"winds":"241b171b"},"2":{"winds":"24"}}}`)
+  tab.reload()
+  expect text_of(tab, "#score") == "99% match"
+
+  // It finishes this pond too, and less well.
+  finished = `{"winds":"241b171b26","best":85,"best_winds":"241b171b26"}`
+  tab.store(:local, "sailing-stones", `{"ponds":{"1":` + finished + `,"2":{"winds":"24"}}}`)
+  expect text_of(tab, "#score") == "85% match" and best_in_ponds(tab) == "99%"
+  tab.click("Back to my best")
+  tab.reload()
+  expect text_of(tab, "#score") == "99% match"
+  go_to(tab, 2)
+  expect logged(tab) == "W 5"
+}
+
+test "a pond whose save can't be read hides no other" {
+  tab = open_game(address: "/?pond=1&game=24")
+  tab.store(:local, "sailing-stones/2", `{"visit":{"winds":"24","best":101}}`)
+  tab.reload()
+  expect logged(tab) == "W 5"
+  go_to(tab, 2)
+  expect tab.is_visible("Night 1 of 5")
 }
