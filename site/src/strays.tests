@@ -1,12 +1,14 @@
 // The red that shows where a trail left the sketch.
+import random
 import test_tabs { BrowserTab, TestColor, css, wait }
-import ./pages { open_game, pixel_at, text_of }
+import ./pages { brightness, open_game, pixel_at, text_of }
 import ./paint/frame { spot_of }
 import ./rules/levels { numbered }
 import ./rules/point { Point }
 import ./rules/puzzle { Puzzle }
 import ./rules/season { Season }
 import ./rules/stone { Stone }
+import ./rules/wind { Wind }
 import ./rules/wind_code
 
 with test_tabs
@@ -31,7 +33,7 @@ fn shows_red_at(tab: BrowserTab, point: Point) -> Bool {
   colors_around(tab, point, 6).count(is_red) >= 2
 }
 
-fn open_verdict(pond: Int, game: Str, window: (Int, Int)) -> BrowserTab {
+fn open_verdict(pond: Str, game: Str, window: (Int, Int)) -> BrowserTab {
   tab = open_game(address: "/?pond={pond}&game={game}")
   tab.resize(window.0, window.1)
   tab.click("Trace")
@@ -46,7 +48,7 @@ fn stones_after(puzzle: Puzzle, game: Str) -> List<Stone> {
 
 test "a trail that leaves the sketch only under its own stone shows red there, and no other does" {
   set_time_limit(120s)
-  tab = open_verdict(7, "1f111u1i0z", each((1280, 800), (390, 844)))
+  tab = open_verdict("7", "1f111u1i0z", each((1280, 800), (390, 844)))
   expect text_of(tab, "#score") == "99% match"
   expect text_of(tab, ".verdict p") == "Close. The red stretches are off the sketch."
   [.., ida, june, karen] =
@@ -63,7 +65,7 @@ test "other near misses show red, and a perfect match shows none" {
     (8, "13111c1x1e", 99),
     (5, "1h1m13172g", 100),
   )
-  tab = open_verdict(pond, game, each((1280, 800), (390, 844)))
+  tab = open_verdict("{pond}", game, each((1280, 800), (390, 844)))
   expect text_of(tab, "#score") == "{percent}% match"
   puzzle = Puzzle(numbered[pond - 1].recipe)
   stones = stones_after(puzzle, game)
@@ -71,4 +73,54 @@ test "other near misses show red, and a perfect match shows none" {
   expect ends.is_empty() == (percent == 100)
   for end in ends { expect shows_red_at(tab, end) }
   if percent == 100 { expect not stones.any(stone => shows_red_at(tab, stone.at)) }
+}
+
+// The ranger's game with one wind a little off, in which some trail only just leaves the sketch.
+fn drawn_near_miss(puzzle: Puzzle, edit rng: random.Rng) -> Text {
+  loop {
+    var winds = puzzle.answer.winds()
+    edit wind = winds[rng.below(5)]
+    wind = Wind { heading: wind.heading.turned(rng.between(-2, 2)), force: rng.between(1, 6) }
+    game = wind_code.encode(winds)
+    if puzzle.marks(stones_after(puzzle, game)).any(mark => 1 <= mark.strays.size <= 4) {
+      return game
+    }
+  }
+}
+
+// Which pixels in the middle of a stone are as pale as a letter.
+fn letter_of(tab: BrowserTab, stone: Stone) -> List<Bool> {
+  colors_around(tab, stone.at, 4).map(color => brightness(color) > 200)
+}
+
+test "wherever a trail leaves the sketch there's red to see, and it takes nothing from a letter" {
+  set_time_limit(120s)
+  (pond, window) = each((3, (1280, 800)), (5, (390, 844)), (6, (568, 320)), (8, (390, 844)))
+  var rng = random.new(pond)
+  puzzle = Puzzle(numbered[pond - 1].recipe)
+  game = drawn_near_miss(puzzle, edit rng)
+  stones = stones_after(puzzle, game)
+
+  // As a challenge, the same game is its own sketch, and so makes the same picture with no red.
+  plain = open_verdict("{pond}.{game}", game, window)
+  letters = stones.map(stone => letter_of(plain, stone))
+  expect letters.any(pixels => pixels.has(true))
+  plain.close()
+
+  tab = open_verdict("{pond}", game, window)
+  for i, stone in stones {
+    for at, is_pale in letter_of(tab, stone) { expect is_pale or not letters[i][at] }
+  }
+
+  for _ in ["Trace is off", "Trace is on"] {
+    for mark in puzzle.marks(stones) {
+      if mark.strays.is_empty() { continue }
+      for at in [rng.below(mark.strays.size), mark.strays.size - 1] {
+        expect shows_red_at(tab, mark.strays[at])
+      }
+    }
+
+    tab.click("Trace")
+    wait(500ms)
+  }
 }
