@@ -39,6 +39,10 @@ It's written in Stet, whose pages are experimental, and it has been tried only i
 - **If a save fails,** the page says "Your changes couldn't be saved on this device.", and the tab keeps the change while it's open. Once there's room, its next move on any pond saves all that it couldn't save before, and the warning goes.
 - **What older versions saved** is still read, and is never changed. If a tab that still runs one plays a pond, that game takes the place of this version's, and the higher best stays.
 
+## What the page shows
+
+- **Red stretches.** After the verdict, each sketched stone whose trail left the sketch shows red where it did, however short the stretch, with "Trace" on or off. Where a stone lies on a stretch, the red shows through it, behind its letter.
+
 ## Its limits
 
 The owner has settled that these stay as they are.
@@ -96,6 +100,7 @@ These are only tested too:
 - **That a link never replaces played nights while its tab is hidden.** Tests open drawn links in hidden tabs while the game goes on in another, and hide each kind of offer to undo.
 - **That no tab's change to one pond undoes another tab's change to a different one.** Tests give three tabs a copy of the storage each, as a browser does, and land their drawn moves in any order.
 - **That the page doesn't lose a game.** Tests play one pond in two tabs, press each button of a finished game, damage the storage, and fill and free it between drawn moves.
+- **That the red can be seen, and hides no letter.** Tests sample the pond's pixels after drawn near misses, in large and small windows.
 - Which stones are sketched, scores below 100%, that a playback runs to its end, which night a hint faults, forecasts, the log of groundings, how ponds are made, and all that the page draws and says. The page tests read back its figures, and sample pixels of both canvases. Tests count a morning's sounds and see that a hidden tab makes none, but nobody has listened to them.
 
 Apart from those checks on a saved best's winds and on a link's, none of these rules depends on a check at run time. Sums and indexes that aren't proved safe are checked as the page runs. If such a check failed, the move would stop with an error, and it isn't proved that this can't happen.

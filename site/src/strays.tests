@@ -16,12 +16,13 @@ with test_tabs
 // No line of the sketch is this bright a red.
 fn is_red(color: TestColor) -> Bool { color.r > 180 and color.g < 90 and color.b < 80 }
 
-// The colors of every other pixel in a square around a point.
+// The colors of the pixels that are within `reach` of a point.
 fn colors_around(tab: BrowserTab, point: Point, reach: Int) -> List<TestColor> {
   middle = pixel_at(tab, spot_of(point))
   var colors = List<TestColor>()
-  for x in -reach..=reach by 2 {
-    for y in -reach..=reach by 2 {
+  for x in -reach..=reach {
+    for y in -reach..=reach {
+      if x * x + y * y > reach * reach { continue }
       colors.push(tab.color_at(css("#pond"), middle.x + F64(x), middle.y + F64(y)))
     }
   }
@@ -30,7 +31,7 @@ fn colors_around(tab: BrowserTab, point: Point, reach: Int) -> List<TestColor> {
 }
 
 fn shows_red_at(tab: BrowserTab, point: Point) -> Bool {
-  colors_around(tab, point, 6).count(is_red) >= 2
+  colors_around(tab, point, 6).count(is_red) >= 6
 }
 
 fn open_verdict(pond: Str, game: Str, window: (Int, Int)) -> BrowserTab {
@@ -88,9 +89,9 @@ fn drawn_near_miss(puzzle: Puzzle, edit rng: random.Rng) -> Text {
   }
 }
 
-// Which pixels in the middle of a stone are as pale as a letter.
-fn letter_of(tab: BrowserTab, stone: Stone) -> List<Bool> {
-  colors_around(tab, stone.at, 4).map(color => brightness(color) > 200)
+// The brightness of each pixel in the middle of a stone, where only a letter is over 200.
+fn letter_of(tab: BrowserTab, stone: Stone) -> List<Int> {
+  colors_around(tab, stone.at, 4).map(brightness)
 }
 
 test "wherever a trail leaves the sketch there's red to see, and it takes nothing from a letter" {
@@ -104,12 +105,15 @@ test "wherever a trail leaves the sketch there's red to see, and it takes nothin
   // As a challenge, the same game is its own sketch, and so makes the same picture with no red.
   plain = open_verdict("{pond}.{game}", game, window)
   letters = stones.map(stone => letter_of(plain, stone))
-  expect letters.any(pixels => pixels.has(true))
+  expect letters.any(pixels => pixels.any(it => it > 200))
   plain.close()
 
   tab = open_verdict("{pond}", game, window)
   for i, stone in stones {
-    for at, is_pale in letter_of(tab, stone) { expect is_pale or not letters[i][at] }
+    for at, pixel in letter_of(tab, stone) {
+      // A letter's soft edge takes a little from what's behind it, and red is darker than rock.
+      if letters[i][at] > 200 { expect pixel >= letters[i][at] - 5 }
+    }
   }
 
   for _ in ["Trace is off", "Trace is on"] {

@@ -12,7 +12,7 @@ import ./ice { paint_sheet }
 import ./mood { Mood }
 import ./sketch { paint_tracing }
 import ./sky { paint_sky }
-import ./stones { paint_stone, paint_strays, paint_trail }
+import ./stones { paint_letter, paint_stone, paint_strays, paint_strays_through, paint_trail }
 
 // The morning is `lead` ticks ahead of the picture, which lets things glide between ticks.
 pub data Scene {
@@ -56,8 +56,9 @@ pub fn paint_scene(canvas: HTMLCanvasElement, mud: HTMLCanvasElement, scene: Sce
   paint_sky(pen, daylight, scene.seconds)
   faded(pen, scene.mood.ice, () => paint_weather(pen, scene))
   for i, stone in scene.morning.stones { paint_trail(pen, stone, scene.stone_spot(i), daylight) }
-  faded(pen, 1.0 - scene.mood.water, () => paint_strays(pen, scene.strays))
   paint_tracing(pen, scene.traced, daylight, pixel)
+  letters = scene.morning.stones.map(stone => spot_of(stone.at))
+  faded(pen, 1.0 - scene.mood.water, () => paint_strays(pen, scene.strays, letters, pixel))
   if scene.morning.tick == 0 {
     faded(pen, scene.mood.guides, () => paint_guides(pen, scene.morning, pixel))
   }
@@ -69,7 +70,17 @@ pub fn paint_scene(canvas: HTMLCanvasElement, mud: HTMLCanvasElement, scene: Sce
 fn paint_stones(pen: Pen, scene: Scene, pixel: F64) {
   stones = scene.morning.stones
   for i in stones.sorted_indexes((a, b) => a.is_boulder() and not b.is_boulder()) {
-    paint_stone(pen, stones[i], scene.stone_spot(i), scene.mood.daylight, pixel)
+    (stone, at) = (stones[i], scene.stone_spot(i))
+    paint_stone(pen, stone, at, scene.mood.daylight, pixel)
+    if not scene.strays.is_empty() {
+      faded(
+        pen,
+        1.0 - scene.mood.water,
+        () => paint_strays_through(pen, scene.strays, stone, at, pixel),
+      )
+    }
+
+    paint_letter(pen, stone, at, pixel)
   }
 }
 

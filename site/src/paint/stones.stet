@@ -30,24 +30,38 @@ pub fn paint_trail(pen: Pen, stone: Stone, at: Spot, daylight: F64) {
   stroke(pen, furrow.at(daylight, opacity: 0.66), width)
 }
 
-// Reddens the parts of the trails that are off the sketch.
-pub fn paint_strays(pen: Pen, points: [Point]) {
-  pen.begin_path()
-  for point in points {
-    add_line(pen, [spot_of(point), spot_of(point) + Spot { x: 0.01 }])
-  }
-
-  stroke(pen, "#cf3f2e", 0.8)
+// Reddens the parts of the trails that are off the sketch. At each of the `letters`, it's wide
+// enough to show around that. `pixel` is the size of one of the screen's pixels, in meters.
+pub fn paint_strays(pen: Pen, points: [Point], letters: [Spot], pixel: F64) {
+  spots = points.map(spot_of)
+  size = letter_size(pixel)
+  redden(pen, spots, max(0.8, 4.0 * pixel))
+  covered = spots.filter(spot => letters.any(letter => (spot - letter).length() < 0.4 * size))
+  redden(pen, covered, max(1.3 * size, 15.0 * pixel))
 }
 
-// `pixel` is the size of one of the screen's pixels, in meters.
-pub fn paint_stone(pen: Pen, stone: Stone, at: Spot, daylight: F64, pixel: F64) {
-  radius = max(radius_of(stone), (4.5 + 0.3 * F64(stone.weight)) * pixel)
+fn redden(pen: Pen, spots: [Spot], width: F64) {
+  pen.begin_path()
+  for spot in spots { add_line(pen, [spot, spot + Spot { x: 0.01 }]) }
+  stroke(pen, "#cf3f2e", width)
+}
+
+fn drawn_radius(stone: Stone, pixel: F64) -> F64 {
+  max(radius_of(stone), (4.5 + 0.3 * F64(stone.weight)) * pixel)
+}
+
+// These are measured from the stone's middle.
+fn corners_of(stone: Stone, radius: F64) -> List<Spot> {
   seed = Int(stone.name[0]) + 100 * stone.weight
-  corners = List.filled_by(8, i => {
+  List.filled_by(8, i => {
     at_angle(tau * (F64(i) + 0.3 * jitter(seed, i)) / 8.0)
       * (radius * (0.85 + 0.25 * noise(seed, i + 8)))
   })
+}
+
+pub fn paint_stone(pen: Pen, stone: Stone, at: Spot, daylight: F64, pixel: F64) {
+  radius = drawn_radius(stone, pixel)
+  corners = corners_of(stone, radius)
 
   // Shadows are longest at sunrise.
   shadow = Spot { x: -0.6, y: 0.6 } * (radius * (0.3 + 2.4 * daylight * (1.0 - daylight).powi(2)))
@@ -58,11 +72,23 @@ pub fn paint_stone(pen: Pen, stone: Stone, at: Spot, daylight: F64, pixel: F64) 
   stroke(pen, "rgb(10 8 20 / 0.7)", 0.12)
   shape(pen, corners.map(corner => at + corner * 0.74 + Spot { x: 0.1, y: -0.16 } * radius))
   fill(pen, rock_top.at(daylight))
-  write(
-    pen,
-    stone.letter(),
-    at + Spot { x: 0.06, y: -0.1 } * radius,
-    max(1.7, 9.0 * pixel),
-    color_of(stone, lightness: 0.93),
-  )
+}
+
+// A whole stretch can lie under a stone, so its red shows through. That keeps within the stone's
+// edge, where there's no other stone's letter to hide.
+pub fn paint_strays_through(pen: Pen, points: [Point], stone: Stone, at: Spot, pixel: F64) {
+  radius = drawn_radius(stone, pixel)
+  beneath = points.filter(point => (spot_of(point) - at).length() < 1.5 * radius)
+  pen.save()
+  shape(pen, corners_of(stone, radius).map(corner => at + corner))
+  pen.clip()
+  paint_strays(pen, beneath, [at], pixel)
+  pen.restore()
+}
+
+fn letter_size(pixel: F64) -> F64 { max(1.7, 9.0 * pixel) }
+
+pub fn paint_letter(pen: Pen, stone: Stone, at: Spot, pixel: F64) {
+  middle = at + Spot { x: 0.06, y: -0.1 } * drawn_radius(stone, pixel)
+  write(pen, stone.letter(), middle, letter_size(pixel), color_of(stone, lightness: 0.93))
 }
