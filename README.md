@@ -42,6 +42,7 @@ It's written in Stet, whose pages are experimental, and it has been tried only i
 ## What the page shows
 
 - **Red stretches.** After the verdict, each sketched stone whose trail left the sketch shows red where it did, however short the stretch, with "Trace" on or off. Where a stone lies on a stretch, the red shows through it, behind its letter.
+- **Small windows.** From 320 × 256 up, the pond is at least 200 pixels wide, no controls overlap, and the page never scrolls sideways. Under 560 pixels wide, the controls go under the pond. If the window is short too, they're a scroll away, and the pond doesn't stay in view with an open night's clock.
 
 ## Its limits
 
@@ -101,6 +102,7 @@ These are only tested too:
 - **That no tab's change to one pond undoes another tab's change to a different one.** Tests give three tabs a copy of the storage each, as a browser does, and land their drawn moves in any order.
 - **That the page doesn't lose a game.** Tests play one pond in two tabs, press each button of a finished game, damage the storage, and fill and free it between drawn moves.
 - **That the red can be seen, and hides no letter.** Tests sample the pond's pixels after drawn near misses, in large and small windows.
+- **That the page fits its window.** Tests measure it in drawn sizes at each moment of a game, with and without a touch screen. They leave out notices, which float over it.
 - Which stones are sketched, scores below 100%, that a playback runs to its end, which night a hint faults, forecasts, the log of groundings, how ponds are made, and all that the page draws and says. The page tests read back its figures, and sample pixels of both canvases. Tests count a morning's sounds and see that a hidden tab makes none, but nobody has listened to them.
 
 Apart from those checks on a saved best's winds and on a link's, none of these rules depends on a check at run time. Sums and indexes that aren't proved safe are checked as the page runs. If such a check failed, the move would stop with an error, and it isn't proved that this can't happen.

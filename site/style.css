@@ -59,18 +59,30 @@ dialog h2 { font-size: 1.5rem }
   .page > header button { padding-inline: 8px }
 }
 
-/* A finger on the pond aims and can't scroll, so the pond never pushes the wind's controls out of
-   the window. In a narrow one, the pond comes first, with the controls right under it. */
-@media (max-width: 860px) and (orientation: portrait) {
-  :root { --pond-height: min((100vw - 16px) * 92 / 114, 100dvh - 256px - var(--clock-height)) }
+/* A scroll bar can take 15 pixels of the narrowest window, and a touch screen's buttons are wide. */
+@media (max-width: 335px) {
+  .panel { padding-inline: 8px }
+}
+
+/* A finger on the pond aims and can't scroll, so the pond pushes the wind's controls out of the
+   window only to stay 200 pixels wide. In a narrow one, the pond comes first, with the controls
+   right under it. Under 560 pixels, there's no room for the two and a scroll bar side by side. */
+@media (max-width: 860px) and (orientation: portrait), (width < 560px) {
+  :root {
+    --pond-height: clamp(162px, 100dvh - 256px - var(--clock-height), (100vw - 16px) * 92 / 114);
+  }
+
   main { display: flex; flex-direction: column; gap: 10px }
   .stage { width: min(100%, var(--pond-height) * 114 / 92); margin-inline: auto }
   .side-column { display: contents }
   .notebook { order: 1 }
 
-  /* While there's a clock to slide, the pond stays at the top and the rest scrolls under it. */
-  :root:has(#clock) { scroll-padding-top: var(--pond-height) }
-  main:has(#clock) .stage { position: sticky; top: 0; z-index: 1 }
+  /* While there's a clock to slide, the pond stays at the top and the rest scrolls under it, if that
+     leaves room for the controls. */
+  @media (min-height: 468px) {
+    :root:has(#clock) { scroll-padding-top: var(--pond-height) }
+    main:has(#clock) .stage { position: sticky; top: 0; z-index: 1 }
+  }
 }
 
 /* In a short one, the controls are beside the pond, with the sketch under them. */

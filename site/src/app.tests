@@ -117,7 +117,7 @@ test "a window of any shape shows the whole pond and that button together" {
   tab = open_game(address: "/?pond=8")
   for width in [320, 390, 568, 667, 768, 860, 861, 932, 1366] {
     for height in [320, 390, 568, 620, 621, 700, 861, 1024] {
-      // No phone is that small both ways.
+      // A window that's this small both ways may have to be scrolled, as in layout.tests.
       if max(width, height) < 568 { continue }
       tab.resize(width, height)
       (pond, button) = (tab.bounding_box(css("#pond")), tab.bounding_box("Let it blow"))
