@@ -13,6 +13,8 @@ It's written in Stet, whose pages are experimental, and it has been tried only i
     stet prove
     stet release        # writes the site to site/dist
 
+**A question for the owner.** Should "Start over" be offered during a game? It's only in the verdict, so a game of fewer than five nights is cleared by "Take back".
+
 ## Carrying a game to another device
 
 - **Making a link.** "Link to this game", in "Ponds", copies and shows the pond's address, then `&game=` and the played winds, then `&best=` and the best match's winds, if it has any. Winds are written as in a save. Making a link changes nothing.

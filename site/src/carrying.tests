@@ -222,7 +222,7 @@ test "Undo keeps a higher best that the link brought" {
 // What a browser has for the first pond.
 data Kept { winds: List<Wind> = [], best: List<Wind>? = none }
 
-// The model is the ticket's, but for a higher best, which stays.
+// In the model, a link replaces the game and the best, unless this browser's best is higher.
 test "links that go back and forth between two browsers give each the other's game" {
   set_time_limit(120s)
   var rng = random.new(each(0..2))
