@@ -13,7 +13,7 @@ It's written in Stet, whose pages are experimental, and it has been tried only i
     stet prove
     stet release        # writes the site to site/dist
 
-**A question for the owner.** Should "Start over" be offered during a game? It's only in the verdict, so a game of fewer than five nights is cleared by "Take back".
+"Start over" is only in the verdict, so a game of fewer than five nights is cleared by "Take back".
 
 ## Carrying a game to another device
 
