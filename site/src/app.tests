@@ -1,5 +1,5 @@
-import test_tabs { css, open_blank_tab, wait }
-import ./pages { aim, answer_to, color_on_pond, open_game, play, text_of }
+import test_tabs { css, wait }
+import ./pages { aim, answer_to, color_on_pond, logged, open_game, play, text_of }
 import ./paint/frame { Spot }
 import ./rules/wind { Wind }
 
@@ -59,7 +59,7 @@ test "after five nights the pond dries" {
 test "a night can be played, and taken back, with the keyboard alone" {
   tab = open_game()
   for key in ["right", "right", "left", "up", "up", "down", "b", "b"] { tab.press(key) }
-  expect text_of(tab, "li b") == "ESE 3" and tab.is_visible("Night 2 of 5")
+  expect logged(tab) == "ESE 3" and tab.is_visible("Night 2 of 5")
   for key in ["u", "h", "t"] { tab.press(key) }
   expect tab.is_visible("Night 1 of 5") and tab.count(css(".hint")) == 1
   expect not tab.is_checked("Trace")
@@ -131,9 +131,7 @@ test "a full logbook and the verdict fit the smallest phone, either way up" {
   set_time_limit(120s)
 
   // A touch screen has larger buttons.
-  tab = open_blank_tab()
-  tab.add_touch_screen()
-  tab.visit("/?pond=8")
+  tab = open_game(address: "/?pond=8", has_touch: true)
   tab.store(:local, "sailing-stones", `{"ponds":{"8":{"winds":"2l2l2l2l2l"}}}`)
   for (width, height) in [(320, 568), (568, 320)] {
     tab.resize(width, height)

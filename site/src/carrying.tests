@@ -1,19 +1,17 @@
 // Opening a link that carries a game from another device.
 import random
-import test_tabs { BrowserTab, css, wait }
+import test_tabs { BrowserTab, wait }
 import ./pages {
-  best_in_ponds, link_from, logged, open_game, play, saved_for, saved_game, stored_in, text_of,
-  winds_of,
+  back_to_best, best_in_ponds, carried_over, drawn_wind, link_from, logged, open_game, play,
+  saved_for, saved_game, stored_in, text_of, winds_of,
 }
 import ./rules/levels { numbered }
 import ./rules/puzzle { Puzzle }
-import ./rules/wind { Heading, Wind }
+import ./rules/wind { Wind }
 import ./rules/wind_code
 
 with test_tabs
 
-const back = "Back to my best"
-const carried = "Your game has been carried over."
 const unreadable = "That link's game can't be read."
 
 // A browser that has this saved for its ponds, and then opens the address.
@@ -52,14 +50,14 @@ test "the link leaves no step in the history" {
 test "a link brings its verdict and its best match" {
   tab = open_game(address: "/?pond=5&game=1g1m13182g&best=1h1m13182g")
   expect text_of(tab, "#score") == "32% match" and best_in_ponds(tab) == "86%"
-  tab.click(back)
+  tab.click(back_to_best)
   expect logged(tab) == "ESE 4 | SW 4 | SSE 3 | W 3 | S 6" and text_of(tab, "#score") == "86% match"
 }
 
 test "a link with no nights still brings its best match" {
   tab = open_game(address: "/?pond=5&game=&best=1h1m13182g")
   expect tab.is_visible("Night 1 of 5") and logged(tab) == ""
-  tab.click(back)
+  tab.click(back_to_best)
   expect text_of(tab, "#score") == "86% match"
 }
 
@@ -111,7 +109,7 @@ test "a link's best takes the place of one that's as good" {
     `"1":{"winds":"","best":85,"best_winds":"241b171b26"}`,
     "/?pond=1&game=24&best=241b171b2n",
   )
-  tab.click(back)
+  tab.click(back_to_best)
   expect logged(tab) == "W 5 | NNW 3 | WSW 3 | NNW 3 | NNW 6"
 }
 
@@ -164,7 +162,7 @@ test "a link that replaces a game can be undone, and no other pond changes" {
   saved = stored_in(tab)
   tab.visit("/?pond=4&game=1k1618")
   expect tab.is_visible("Night 4 of 5") and logged(tab) == "S 4 | SW 3 | W 3"
-  expect tab.is_visible(carried)
+  expect tab.is_visible(carried_over)
   tab.click("Undo")
   expect tab.is_visible("Night 2 of 5") and logged(tab) == "S 2" and stored_in(tab) == saved
   tab.reload()
@@ -184,7 +182,7 @@ test "Undo is offered just when played nights give way to another game" {
     ("1k16", "1k1618", true),
   )
   tab = open_over(`"4":{"winds":"` + here + `"}`, "/?pond=4&game={there}")
-  expect tab.is_visible(carried) == is_offered and tab.is_visible("Undo") == is_offered
+  expect tab.is_visible(carried_over) == is_offered and tab.is_visible("Undo") == is_offered
 }
 
 test "the offer lasts ten seconds, or until the next change" {
@@ -215,7 +213,7 @@ test "Undo keeps a higher best that the link brought" {
   )
   tab.click("Undo")
   expect text_of(tab, "#score") == "85% match" and best_in_ponds(tab) == "99%"
-  tab.click(back)
+  tab.click(back_to_best)
   expect text_of(tab, "#score") == "99% match"
 }
 
@@ -240,7 +238,7 @@ test "links that go back and forth between two browsers give each the other's ga
     }
 
     while winds.size < 5 {
-      wind = Wind { heading: Heading.n.turned(rng.below(16)), force: rng.between(1, 6) }
+      wind = drawn_wind(edit rng)
       play(tabs[from], [wind])
       winds.push(wind)
     }
@@ -253,7 +251,8 @@ test "links that go back and forth between two browsers give each the other's ga
 
     kept[from].winds = winds
     tabs[to].visit(link_from(tabs[from]))
-    for part in [".logbook li b", "#score", ".verdict li", "#status"] {
+    expect logged(tabs[to]) == logged(tabs[from])
+    for part in ["#score", ".verdict li", "#status"] {
       expect text_of(tabs[to], part) == text_of(tabs[from], part)
     }
 

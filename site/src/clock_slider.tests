@@ -1,4 +1,4 @@
-import test_tabs { BrowserTab, css, open_blank_tab, wait }
+import test_tabs { BrowserTab, css, wait }
 import ./open_night { OpenNight }
 import ./pages {
   aim, color_on_pond, open_game, play, saved_game, stored_in, text_of, wind_shown, winds_of,
@@ -183,11 +183,7 @@ test "a window of any shape shows an open night's pond, clock and buttons togeth
 test "on a phone, the pond is in view whenever the clock is, however the page has scrolled" {
   set_time_limit(120s)
   (width, height) = each((320, 568), (390, 700), (568, 320), (844, 390))
-  tab = open_blank_tab()
-  tab.add_touch_screen()
-  tab.set_frame_rate(4)
-  tab.resize(width, height)
-  tab.visit("/?pond=5")
+  tab = open_game(address: "/?pond=5", window: (width, height), has_touch: true)
   tab.store(:local, "sailing-stones", `{"ponds":{"5":{"winds":"1h1613172g"}}}`)
   tab.scroll_by(css("#status"), 0.0, 150.0)
   tab.tap(css(".logbook li:nth-child(2) button"))

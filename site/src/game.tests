@@ -1,9 +1,11 @@
 import random
 import test_tabs
-import ./pages { logged, open_game, play, saved_game, stored_in, text_of, winds_of, written }
+import ./pages {
+  back_to_best, drawn_wind, logged, open_game, play, saved_game, stored_in, text_of, winds_of,
+  written,
+}
 import ./rules/levels { numbered }
 import ./rules/puzzle { Puzzle }
-import ./rules/wind { Heading, Wind }
 
 with test_tabs
 
@@ -26,11 +28,7 @@ test "whichever tab goes back to a night, both have the game and the best that i
   for move in moves {
     tab = tabs[rng.below(2)]
     night = rng.below(winds.size)
-    drawn = if rng.chance(0.6) {
-      sketch.answer.winds()[night]
-    } else {
-      Wind { heading: Heading.n.turned(rng.below(16)), force: rng.between(1, 6) }
-    }
+    drawn = if rng.chance(0.6) { sketch.answer.winds()[night] } else { drawn_wind(edit rng) }
 
     // A night that an earlier look left open is closed only in the tab that makes this move.
     tab.press("escape")
@@ -56,7 +54,7 @@ test "whichever tab goes back to a night, both have the game and the best that i
         winds.push(drawn)
       }
       :back_to_best => if winds != best {
-        tab.click("Back to my best")
+        tab.click(back_to_best)
         winds = best
       }
       :reload => tab.reload()
@@ -68,7 +66,7 @@ test "whichever tab goes back to a night, both have the game and the best that i
       expect logged(either) == written(winds)
       if either.is_visible("Leave it") { continue }
       expect text_of(either, "#score") == (percent.map(it => "{it}% match") else "")
-      expect either.is_visible("Back to my best") == (winds != best)
+      expect either.is_visible(back_to_best) == (winds != best)
     }
   }
 }

@@ -1,26 +1,27 @@
 // Links and offers to undo, in a tab that nobody is looking at.
 import random
 import test_tabs { wait }
-import ./pages { drawn_wind, logged, open_game, open_hidden, play, saved_game, winds_of, written }
+import ./pages {
+  back_to_best, carried_over, drawn_wind, logged, open_game, play, saved_game, written,
+}
 import ./rules/wind { Wind }
 import ./rules/wind_code
 
 with test_tabs
 
-const carried = "Your game has been carried over."
 const four_nights = "ESE 4 | SW 4 | SSE 3 | WSW 3"
 
 test "a link that would replace a game waits until its tab is shown, and can then be undone" {
   set_time_limit(120s)
   first = saved_game(5, four_nights)
-  second = open_hidden("/?pond=5&game=1g")
+  second = open_game(address: "/?pond=5&game=1g", is_hidden: true)
   wait(30s)
   expect logged(first) == four_nights
   first.reload()
   expect logged(first) == four_nights
   second.show()
   expect logged(second) == "E 4" and logged(first) == "E 4"
-  expect second.address() == "/?pond=5" and second.is_visible(carried)
+  expect second.address() == "/?pond=5" and second.is_visible(carried_over)
   wait(5s)
   second.click("Undo")
   expect logged(first) == four_nights and logged(second) == four_nights
@@ -28,7 +29,7 @@ test "a link that would replace a game waits until its tab is shown, and can the
 
 test "a link whose tab is closed unseen leaves the game alone" {
   first = saved_game(5, four_nights)
-  open_hidden("/?pond=5&game=1g").close()
+  open_game(address: "/?pond=5&game=1g", is_hidden: true).close()
   first.reload()
   expect logged(first) == four_nights
 }
@@ -67,11 +68,11 @@ test "a tab that was frozen meets the game as it stands, with its link or its of
 
 test "a link that's waiting outlasts a reload of its hidden tab" {
   first = saved_game(5, four_nights)
-  second = open_hidden("/?pond=5&game=1g")
+  second = open_game(address: "/?pond=5&game=1g", is_hidden: true)
   second.reload()
   expect logged(first) == four_nights
   second.show()
-  expect logged(first) == "E 4" and second.is_visible(carried)
+  expect logged(first) == "E 4" and second.is_visible(carried_over)
 }
 
 // Opening a tab is slow, so this takes a few long runs of links.
@@ -83,7 +84,7 @@ test "a link replaces played nights only in sight of the player, who can have th
   for _ in 0..5 {
     other = List.filled_by(rng.below(4), _ => drawn_wind(edit rng))
     link = if rng.chance(0.25) { copy winds } else { other }
-    behind = open_hidden("/?pond=1&game={wind_code.encode(link)}")
+    behind = open_game(address: "/?pond=1&game={wind_code.encode(link)}", is_hidden: true)
     is_waiting = not winds.is_empty() and winds != link
     if not is_waiting { winds = copy link }
     expect logged(playing) == written(winds)
@@ -129,7 +130,7 @@ test "every offer to undo is in sight for ten seconds, and once it's gone it sta
   )
   match each(Offer.start_over, :back_to_best, :link) {
     :start_over => tab.click("Start over")
-    :back_to_best => tab.click("Back to my best")
+    :back_to_best => tab.click(back_to_best)
     :link => tab.visit("/?pond=1&game=24")
   }
 

@@ -1,6 +1,6 @@
 // Where the page's parts go, in windows of every size.
 import random
-import test_tabs { BrowserTab, css, open_blank_tab }
+import test_tabs { BrowserTab, css }
 import ./pages { open_game, wind_shown }
 
 with test_tabs
@@ -62,16 +62,13 @@ data Moment = first_night | morning | open_night | hint | verdict
 
 // Pond 8 has the longest forecast and verdict, and "WNW 6" is the widest of winds.
 fn page_at(moment: Moment, has_touch: Bool) -> BrowserTab {
-  tab = open_blank_tab()
-  if has_touch { tab.add_touch_screen() }
-  tab.set_frame_rate(4)
   winds = match moment {
     :first_night | :morning => ""
     :open_night | :hint => "2l2l2l2l"
     :verdict => "2l2l2l2l2l"
   }
 
-  tab.visit("/?pond=8&game={winds}&best=13111c1x1e")
+  tab = open_game(address: "/?pond=8&game={winds}&best=13111c1x1e", has_touch: has_touch)
   match moment {
     :first_night => {}
     :morning => tab.click("Let it blow")

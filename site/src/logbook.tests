@@ -1,5 +1,5 @@
 import test_tabs { css }
-import ./pages { open_game, play, text_of }
+import ./pages { logged, open_game, play, text_of, wind_shown }
 import ./rules/wind { Wind }
 
 with test_tabs
@@ -9,13 +9,13 @@ const south_1 = Wind { heading: :s, force: 1 }
 
 test "the logbook lists the winds so far, and reports on the latest morning" {
   tab = open_game()
-  expect tab.count(css("li b")) == 0 and tab.is_disabled("Take back")
+  expect logged(tab) == "" and tab.is_disabled("Take back")
   play(tab, [west_5])
   expect text_of(tab, "#status") == "Morning 1: 4 of the 4 stones moved."
 
   // Cora has been carried west of where the second night's ice forms.
   play(tab, [Wind { heading: :nnw, force: 3 }])
-  expect text_of(tab, "li b") == "W 5 | NNW 3"
+  expect logged(tab) == "W 5 | NNW 3"
   expect text_of(tab, "li[aria-current]") == "Night 3"
   expect text_of(tab, "#status") == "Morning 2: 3 of the 4 stones moved."
   expect tab.attribute(css("li:first-child path"), "transform") == "rotate(270)"
@@ -29,7 +29,7 @@ test "taking back a night brings back its wind, even while its morning plays" {
   expect tab.is_visible("Night 3 of 5") and not tab.is_visible("Skip")
   tab.click("Take back")
   tab.click("Take back")
-  expect tab.is_visible("Night 1 of 5") and text_of(tab, "output b") == "Toward W | Force 5"
+  expect tab.is_visible("Night 1 of 5") and wind_shown(tab) == "Toward W | Force 5"
 }
 
 test "a hint is for one night, and points back to a night that went wrong" {

@@ -1,5 +1,5 @@
-import test_tabs { css, wait }
-import ./pages { brightness, color_in_sketch, color_on_pond, open_game }
+import test_tabs { wait }
+import ./pages { brightness, color_in_sketch, color_on_pond, go_to, open_game }
 import ./paint/frame { Spot, spot_of }
 import ./rules/levels { numbered }
 import ./rules/puzzle { Puzzle }
@@ -22,8 +22,7 @@ test "the sketch has a dark dot where each stone should end, at any size" {
 
 test "the sketch turns to the pond that's picked, and follows each of its trails" {
   tab = open_game()
-  tab.click("Ponds")
-  tab.click(css("a b", text: "7. The Three Sisters"))
+  go_to(tab, 7)
   for stone in Puzzle(numbered[6].recipe).answer.stones().last_items(3) {
     for i in 20..stone.trail.size by 20 {
       expect color_in_sketch(tab, spot_of(stone.trail[i])).a > 120

@@ -1,6 +1,7 @@
 import test_tabs { css, wait }
 import ./pages {
-  aim, color_on_pond, logged, open_game, play, saved_game, stored_in, text_of, wind_shown, winds_of,
+  aim, color_on_pond, go_to, logged, open_game, play, saved_game, stored_in, text_of, wind_shown,
+  winds_of,
 }
 import ./paint/frame { Spot }
 
@@ -94,8 +95,7 @@ test "a reload or another pond closes a night, and forgets its aim" {
   if each(false, true) {
     tab.reload()
   } else {
-    tab.click("Ponds")
-    tab.click(css("a b", text: "2. Open Water"))
+    go_to(tab, 2)
     expect tab.is_visible("Night 1 of 5") and tab.count(css("li.open")) == 0
     tab.back()
   }

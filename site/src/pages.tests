@@ -8,22 +8,36 @@ import ./rules/puzzle { Puzzle }
 import ./rules/wind { Heading, Wind }
 import ./rules/wind_code
 
-// Frames are few, since each one has to be painted.
-pub fn open_game(address: Str = "/", browser: Str = "tab") -> BrowserTab {
+pub const back_to_best = "Back to my best"
+pub const carried_over = "Your game has been carried over."
+
+// Opens the page in a new tab. `stored` is put in its browser's storage first, and a hidden tab is
+// behind another, as after a middle click.
+pub fn open_game(
+  address: Str = "/",
+  browser: Str = "tab",
+  stored: Stored = Stored(),
+  window: (Int, Int)? = none,
+  has_touch: Bool = false,
+  is_hidden: Bool = false,
+) -> BrowserTab {
   tab = open_blank_tab(browser: browser)
+
+  // Frames are few, since each one has to be painted.
   tab.set_frame_rate(4)
+  for key, text in stored { tab.store(:local, key, text) }
+  if window is some((width, height)) { tab.resize(width, height) }
+  if has_touch { tab.add_touch_screen() }
+  if is_hidden { tab.hide() }
   tab.visit(address)
   wait(500ms)
   tab
 }
 
-// Opens the address in a tab that's behind another, as a middle click does.
-pub fn open_hidden(address: Str, browser: Str = "tab") -> BrowserTab {
-  tab = open_blank_tab(browser: browser)
-  tab.set_frame_rate(4)
-  tab.hide()
-  tab.visit(address)
-  tab
+// Unlike a visit, this keeps the page, and so whatever it hasn't saved.
+pub fn go_to(tab: BrowserTab, pond: Int) {
+  tab.click("Ponds")
+  tab.click(css("a b", text: "{pond}. {numbered[pond - 1].title}"))
 }
 
 // Reads winds as the logbook writes them, as in "ESE 4 | SW 3".

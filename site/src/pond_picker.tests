@@ -1,5 +1,7 @@
 import test_tabs { css }
-import ./pages { link_from, logged, open_game, play, saved_game, stored_in, text_of, winds_of }
+import ./pages {
+  go_to, link_from, logged, open_game, play, saved_game, stored_in, text_of, winds_of,
+}
 import ./rules/wind { Wind }
 
 with test_tabs
@@ -7,8 +9,7 @@ with test_tabs
 test "picking a pond opens it, even in the middle of a morning, and Back returns" {
   tab = open_game()
   tab.click("Let it blow")
-  tab.click("Ponds")
-  tab.click(css("a b", text: "4. Karen"))
+  go_to(tab, 4)
   expect tab.address() == "/?pond=4" and tab.count(css("dialog")) == 0
   expect text_of(tab, ".notebook h2") == "Karen" and tab.is_visible("Night 1 of 5")
   tab.back()

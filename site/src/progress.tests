@@ -1,6 +1,9 @@
 import random
-import test_tabs { BrowserTab, css, wait }
-import ./pages { answer_to, best_in_ponds, logged, open_game, play, saved_for, text_of, winds_of }
+import test_tabs { BrowserTab, wait }
+import ./pages {
+  answer_to, back_to_best, best_in_ponds, go_to, logged, open_game, play, saved_for, text_of,
+  winds_of,
+}
 import ./rules/wind { Wind }
 
 with test_tabs
@@ -11,10 +14,10 @@ test "a game carries on after a reload, even one in the middle of a morning" {
   tab.click("Take back")
   tab.click("Let it blow")
   tab.reload()
-  expect tab.is_visible("Night 4 of 5") and text_of(tab, "li b") == "W 5 | NNW 3 | WSW 3"
+  expect tab.is_visible("Night 4 of 5") and logged(tab) == "W 5 | NNW 3 | WSW 3"
   tab.click("Take back")
   tab.reload()
-  expect text_of(tab, "li b") == "W 5 | NNW 3"
+  expect logged(tab) == "W 5 | NNW 3"
 }
 
 test "each pond keeps its own game, though two tabs play at once" {
@@ -23,11 +26,10 @@ test "each pond keeps its own game, though two tabs play at once" {
   second = open_game(address: "/?pond=2")
   play(first, answer_to(1)[..1])
   play(second, answer_to(2)[..2])
-  first.click("Ponds")
-  first.click(css("a b", text: "2. Open Water"))
-  expect text_of(first, "li b") == "E 4 | NNW 5"
+  go_to(first, 2)
+  expect logged(first) == "E 4 | NNW 5"
   first.back()
-  expect text_of(first, "li b") == "W 5"
+  expect logged(first) == "W 5"
 }
 
 test "the best match outlasts a worse one, and the next visit begins at the next pond" {
@@ -39,9 +41,8 @@ test "the best match outlasts a worse one, and the next visit begins at the next
   tab.click("Start over")
   tab.visit("/")
   expect tab.address() == "/?pond=2"
-  tab.click("Ponds")
-  expect text_of(tab, ".best small") == "100%"
-  tab.click(css("a b", text: "1. First Frost"))
+  expect best_in_ponds(tab) == "100%"
+  go_to(tab, 1)
   expect tab.is_visible("Night 1 of 5")
 }
 
@@ -60,7 +61,7 @@ test "a game that the first version saved still opens, with the same winds and m
   tab = open_game()
   tab.store(:local, "sailing-stones", `{"ponds":{"5":{"winds":"1h1m130z2g","best":99}}}`)
   tab.visit("/?pond=5")
-  expect text_of(tab, ".logbook li b") == "ESE 4 | SW 4 | SSE 3 | ENE 3 | S 6"
+  expect logged(tab) == "ESE 4 | SW 4 | SSE 3 | ENE 3 | S 6"
   expect text_of(tab, ".verdict li")
     == "Agnes 66% | Bea 72% | Cora 84% | Diane 57% | Edith 88% | Ida 86% | June 84% | Karen 100%"
   tab.click("Take back")
@@ -80,8 +81,7 @@ test "a worse match in one tab doesn't lose the other's best" {
   expect text_of(first, "#score") == "85% match" and text_of(second, "#score") == "85% match"
   second.reload()
   expect text_of(second, "#score") == "85% match"
-  second.click("Ponds")
-  expect text_of(second, ".best small") == "100%"
+  expect best_in_ponds(second) == "100%"
 }
 
 test "taking back a night in an old tab doesn't erase the nights that another has played" {
@@ -95,7 +95,7 @@ test "taking back a night in an old tab doesn't erase the nights that another ha
   old_tab.show()
   old_tab.click("Take back")
   old_tab.reload()
-  expect text_of(old_tab, "li b") == "W 5 | NNW 3 | WSW 3"
+  expect logged(old_tab) == "W 5 | NNW 3 | WSW 3"
 }
 
 test "a morning plays on while another tab saves a different pond, but not once it's taken back" {
@@ -119,7 +119,7 @@ test "an open game outlasts a save that's been cleared or damaged" {
     ("sailing-stones/1", `{"visit":{"winds":"zz"}}`),
   )
   tab.store(:local, key, text)
-  expect text_of(tab, "li b") == "W 5"
+  expect logged(tab) == "W 5"
 }
 
 test "a night that couldn't be saved outlasts another tab's save" {
@@ -129,7 +129,7 @@ test "a night that couldn't be saved outlasts another tab's save" {
   play(tab, answer_to(1)[1..2])
   tab.set_storage_full(false)
   tab.store(:local, "sailing-stones/2", `{"visit":{"winds":"24"}}`)
-  expect text_of(tab, "li b") == "W 5 | NNW 3"
+  expect logged(tab) == "W 5 | NNW 3"
 }
 
 type Move = blow | take_back | start_over | reload | visit_another_pond
@@ -162,14 +162,13 @@ test "two tabs on one pond play one game, whichever of them makes each move" {
       }
       :reload => tab.reload()
       :visit_another_pond => {
-        tab.click("Ponds")
-        tab.click(css("a b", text: "2. Open Water"))
+        go_to(tab, 2)
         tab.press("b")
         tab.back()
       }
     }
 
-    for either in [first, second] { expect either.texts(css(".logbook li b")) == nights }
+    for either in [first, second] { expect logged(either) == nights.join(" | ") }
   }
 }
 
@@ -181,12 +180,10 @@ test "a challenge keeps a game of its own, apart from its pond's" {
   expect tab.is_visible("Night 1 of 5")
   play(tab, answer_to(2)[..2])
   tab.visit("/?pond=1")
-  expect text_of(tab, "li b") == "W 5"
+  expect logged(tab) == "W 5"
   tab.visit("/?pond=1.1g272c0h11")
-  expect text_of(tab, "li b") == "E 4 | NNW 5"
+  expect logged(tab) == "E 4 | NNW 5"
 }
-
-const back = "Back to my best"
 
 fn change(tab: BrowserTab, night: Int, wind: Str) {
   tab.press("{night}")
@@ -197,21 +194,21 @@ test "the best match comes back after a worse one and a reload, and that can be 
   set_time_limit(120s)
   tab = open_game(address: "/?pond=5")
   play(tab, winds_of("ESE 4 | SW 4 | SSE 3 | W 3 | S 6"))
-  expect text_of(tab, "#score") == "86% match" and not tab.is_visible(back)
+  expect text_of(tab, "#score") == "86% match" and not tab.is_visible(back_to_best)
   change(tab, 1, "E 4")
   expect text_of(tab, "#score") == "32% match"
   tab.reload()
   expect best_in_ponds(tab) == "86%"
   expect saved_for(tab, 5) == `{"visit":{"winds":"1g1m13182g","best":86,"best_winds":"1h1m13182g"}}`
-  tab.click(back)
+  tab.click(back_to_best)
   expect logged(tab) == "ESE 4 | SW 4 | SSE 3 | W 3 | S 6" and text_of(tab, "#score") == "86% match"
-  expect not tab.is_visible(back)
+  expect not tab.is_visible(back_to_best)
   tab.click("Undo")
   expect logged(tab) == "E 4 | SW 4 | SSE 3 | W 3 | S 6" and text_of(tab, "#score") == "32% match"
   change(tab, 4, "WSW 3")
   expect text_of(tab, "#score") == "38% match"
   tab.click("Start over")
-  expect tab.is_visible(back)
+  expect tab.is_visible(back_to_best)
 }
 
 test "a tie keeps the earlier winds, and a better match takes their place" {
@@ -221,10 +218,10 @@ test "a tie keeps the earlier winds, and a better match takes their place" {
   expect text_of(tab, "#score") == "85% match"
   change(tab, 5, "NNW 6")
   expect text_of(tab, "#score") == "85% match"
-  tab.click(back)
+  tab.click(back_to_best)
   expect logged(tab) == "W 5 | NNW 3 | WSW 3 | NNW 3 | NW 5"
   change(tab, 5, "W 5")
-  expect text_of(tab, "#score") == "99% match" and not tab.is_visible(back)
+  expect text_of(tab, "#score") == "99% match" and not tab.is_visible(back_to_best)
 }
 
 test "an old best takes the winds of the game that was saved with it, if they make it" {
@@ -233,11 +230,11 @@ test "an old best takes the winds of the game that was saved with it, if they ma
   best = each(86, 99)
   tab.store(:local, "sailing-stones", `{"ponds":{"5":{"winds":"1h1m13182g","best":` + "{best}}}}")
   tab.visit("/?pond=5")
-  expect text_of(tab, "#score") == "86% match" and not tab.is_visible(back)
+  expect text_of(tab, "#score") == "86% match" and not tab.is_visible(back_to_best)
   tab.click("Take back")
-  expect tab.is_visible(back) == (best == 86) and best_in_ponds(tab) == "{best}%"
+  expect tab.is_visible(back_to_best) == (best == 86) and best_in_ponds(tab) == "{best}%"
   if best == 86 {
-    tab.click(back)
+    tab.click(back_to_best)
     expect logged(tab).ends_with("S 6") and text_of(tab, "#score") == "86% match"
   }
 }
@@ -246,7 +243,7 @@ test "an old best goes to the game that was saved with it, and not to a later ti
   tab = open_game()
   tab.store(:local, "sailing-stones", `{"ponds":{"1":{"winds":"241b171b26","best":85}}}`)
   change(tab, 5, "NNW 6")
-  tab.click(back)
+  tab.click(back_to_best)
   expect logged(tab).ends_with("| NW 5")
 }
 
@@ -259,10 +256,10 @@ test "winds that don't make the best score aren't offered, and the next game tha
     "sailing-stones",
     `{"ponds":{"1":{"winds":"241b171b","best":85,"best_winds":"` + damaged + `"}}}`,
   )
-  expect tab.is_visible("Night 5 of 5") and not tab.is_visible(back)
+  expect tab.is_visible("Night 5 of 5") and not tab.is_visible(back_to_best)
   play(tab, winds_of("NNW 6"))
   tab.click("Take back")
-  tab.click(back)
+  tab.click(back_to_best)
   expect text_of(tab, "#score") == "85% match"
 }
 
@@ -274,9 +271,9 @@ test "the best isn't offered during a playback or on an open night, and neither 
   tab.store(:local, "sailing-stones", below_its_best)
   look = each("Watch again", "Night 2 NNW 3")
   tab.click(look)
-  expect not tab.is_visible(back)
+  expect not tab.is_visible(back_to_best)
   tab.click(if tab.is_visible("Skip") { "Skip" } else { "Leave it" })
-  tab.click(back)
+  tab.click(back_to_best)
   tab.click(look)
   tab.click("Undo")
   expect text_of(tab, "#score") == "85% match"
@@ -288,7 +285,7 @@ test "Undo is for the latest of starting over and going back to the best" {
   tab.store(:local, "sailing-stones", below_its_best)
   tab.click("Start over")
   wait(each(1s, 12s))
-  tab.click(back)
+  tab.click(back_to_best)
   wait(9s)
   expect tab.is_visible("You're back at your best.") and not tab.is_visible("You've started over.")
   tab.click("Undo")
@@ -298,7 +295,7 @@ test "Undo is for the latest of starting over and going back to the best" {
 test "a double click on the way back to the best does nothing more" {
   tab = open_game()
   tab.store(:local, "sailing-stones", below_its_best)
-  tab.double_click(back)
+  tab.double_click(back_to_best)
   expect text_of(tab, "#score") == "99% match" and tab.is_visible("Undo")
 }
 
@@ -308,9 +305,9 @@ test "a challenge has a best of its own, scored against its own sketch" {
   play(tab, winds_of("W 5 | NNW 3 | WSW 3 | NNW 3 | NNW 6"))
   change(tab, 5, "W 5")
   tab.visit("/?pond=1")
-  expect not tab.is_visible(back)
+  expect not tab.is_visible(back_to_best)
   tab.back()
-  tab.click(back)
+  tab.click(back_to_best)
   expect text_of(tab, "#score") == "100% match" and logged(tab).ends_with("NNW 6")
 }
 
@@ -323,7 +320,7 @@ test "a best that couldn't be saved still doesn't fall" {
   change(tab, 5, "NNW 6")
   expect best_in_ponds(tab) == "99%"
   tab.set_storage_full(false)
-  tab.click(back)
+  tab.click(back_to_best)
   tab.reload()
   expect text_of(tab, "#score") == "99% match"
 }

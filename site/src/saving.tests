@@ -1,9 +1,9 @@
 // Several tabs that save to one browser.
 import random
-import test_tabs { BrowserTab, css, open_blank_tab, wait }
+import test_tabs { BrowserTab, wait }
 import ./pages {
-  Stored, best_in_ponds, drawn_wind, logged, open_game, open_hidden, play, saved_for, saved_game,
-  stored_in, text_of, winds_of, written,
+  Stored, back_to_best, best_in_ponds, drawn_wind, go_to, logged, open_game, play, saved_for,
+  saved_game, stored_in, text_of, winds_of, written,
 }
 import ./rules/levels { numbered }
 import ./rules/puzzle { Puzzle }
@@ -13,17 +13,8 @@ import ./rules/wind_code
 with test_tabs
 
 // A real tab works on its own copy of the storage, and hears of others' writes a moment later. So
-// each of the tabs that act at once has a browser to itself here, until `meet`.
-fn open_apart(number: Int, stored: Stored, address: Str, is_hidden: Bool = false) -> BrowserTab {
-  tab = open_blank_tab(browser: "copy {number}")
-  tab.set_frame_rate(4)
-  for key, text in stored { tab.store(:local, key, text) }
-  if is_hidden { tab.hide() }
-  tab.visit(address)
-  tab
-}
-
-// Lands what each tab has written since `before`, in turn, and tells them all. Gives the result.
+// each of the tabs that act at once has a browser to itself, until they meet here. This lands what
+// each has written since `before`, in turn, tells them all, and gives the result.
 fn meet(tabs: [BrowserTab], before: Stored) -> Stored {
   var after = copy before
   for tab in tabs {
@@ -41,12 +32,14 @@ fn meet(tabs: [BrowserTab], before: Stored) -> Stored {
 
 test "links for three ponds that open at once, unseen, are all kept" {
   set_time_limit(120s)
-  tabs =
-    [3, 4, 5].map(pond => open_apart(pond, Stored(), "/?pond={pond}&game=1h1613", is_hidden: true))
+  tabs = [3, 4, 5].map(pond => {
+    open_game(address: "/?pond={pond}&game=1h1613", browser: "copy {pond}", is_hidden: true)
+  })
+
   stored = meet(tabs, Stored())
   wait(5s)
   for tab in tabs { tab.close() }
-  later = open_apart(0, stored, "/")
+  later = open_game(stored: stored)
   for pond in [3, 4, 5] {
     later.visit("/?pond={pond}")
     expect logged(later) == "ESE 4 | SW 3 | SSE 3" and later.is_visible("Night 4 of 5")
@@ -57,8 +50,16 @@ test "links that replace two ponds' games at once both keep their nights and the
   set_time_limit(120s)
   var before = Stored()
   before["sailing-stones"] = `{"ponds":{"5":{"winds":"1h"},"1":{"winds":"24"}}}`
-  fifth = open_apart(5, before, "/?pond=5&game=1h1m13172g&best=1h1m13172g")
-  first = open_apart(1, before, "/?pond=1&game=241b171b26&best=241b171b26")
+  fifth = open_game(
+    address: "/?pond=5&game=1h1m13172g&best=1h1m13172g",
+    browser: "copy 5",
+    stored: before,
+  )
+  first = open_game(
+    address: "/?pond=1&game=241b171b26&best=241b171b26",
+    browser: "copy 1",
+    stored: before,
+  )
   _ = meet([fifth, first], before)
   for tab in [fifth, first] { tab.reload() }
   expect logged(fifth) == "ESE 4 | SW 4 | SSE 3 | WSW 3 | S 6"
@@ -103,7 +104,7 @@ test "whatever tabs do to different ponds at the same moment, it's all kept" {
   var rng = random.new(each(0..2))
   var games = [1, 2, 3].map(pond => Game { pond })
   var stored = Stored()
-  tabs = games.map(game => open_apart(game.pond, stored, "/?pond={game.pond}"))
+  tabs = games.map(game => open_game(address: "/?pond={game.pond}", browser: "copy {game.pond}"))
   for _ in 0..6 {
     for i, tab in tabs {
       if rng.chance(0.3) {
@@ -120,7 +121,7 @@ test "whatever tabs do to different ponds at the same moment, it's all kept" {
     for i, tab in tabs { expect logged(tab) == written(games[i].winds) }
   }
 
-  later = open_apart(0, stored, "/")
+  later = open_game(stored: stored)
   for game in games {
     later.visit("/?pond={game.pond}")
     expect logged(later) == written(game.winds)
@@ -149,12 +150,6 @@ test "a tab whose save failed saves again once there's room, and keeps another t
   expect logged(first) == "E 2"
 }
 
-// This keeps the page, and so whatever it hasn't saved.
-fn go_to(tab: BrowserTab, pond: Int) {
-  tab.click("Ponds")
-  tab.click(css("a b", text: "{pond}. {numbered[pond - 1].title}"))
-}
-
 type Step = move(pond: Int) | fill | free
 
 // One tab plays ponds 1 and 2, and another plays pond 3. A tab that only looks on shows what's
@@ -164,7 +159,7 @@ test "whenever storage fills, a move that has room saves all that its tab has pl
   var rng = random.new(each(0..3))
   var games = [1, 2, 3].map(pond => Game { pond })
   players = [open_game(address: "/?pond=1"), open_game(address: "/?pond=3")]
-  onlookers = games.map(game => open_hidden("/?pond={game.pond}"))
+  onlookers = games.map(game => open_game(address: "/?pond={game.pond}", is_hidden: true))
   for i, edit game in games {
     game.set_winds(List.filled_by(4, _ => drawn_wind(edit rng)))
     onlookers[i].visit("/?pond={game.pond}&game={wind_code.encode(game.winds)}")
@@ -237,7 +232,7 @@ test "a tab that still runs an older version changes just the games that it play
   finished = `{"winds":"241b171b26","best":85,"best_winds":"241b171b26"}`
   tab.store(:local, "sailing-stones", `{"ponds":{"1":` + finished + `,"2":{"winds":"24"}}}`)
   expect text_of(tab, "#score") == "85% match" and best_in_ponds(tab) == "99%"
-  tab.click("Back to my best")
+  tab.click(back_to_best)
   tab.reload()
   expect text_of(tab, "#score") == "99% match"
   go_to(tab, 2)

@@ -1,4 +1,4 @@
-import test_tabs { BrowserTab, css, open_blank_tab, wait }
+import test_tabs { BrowserTab, css, wait }
 import ./pages { aim, brightness, color_on_pond, open_game, pixel_at, play, wind_shown }
 import ./paint/frame { Spot, spot_of }
 import ./rules/levels { numbered }
@@ -35,9 +35,7 @@ test "a click that barely moves leaves the wind alone" {
 }
 
 test "a second finger is ignored, and a touch that's interrupted puts the wind back" {
-  tab = open_blank_tab()
-  tab.add_touch_screen()
-  tab.visit("/")
+  tab = open_game(has_touch: true)
   tab.finger_down(css("#pond"), 300.0, 300.0)
   tab.finger_move(css("#pond"), 100.0, 300.0)
   tab.finger_down(css("#pond"), 400.0, 400.0, finger: 2)

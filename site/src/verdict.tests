@@ -1,5 +1,5 @@
 import test_tabs { css, wait }
-import ./pages { answer_to, color_on_pond, open_game, play, text_of }
+import ./pages { answer_to, color_on_pond, go_to, logged, open_game, play, text_of, wind_shown }
 import ./paint/frame { Spot }
 import ./rules/levels { numbered }
 import ./rules/puzzle { Puzzle }
@@ -96,13 +96,13 @@ test "watching again shows each night's wind in turn, and changes nothing" {
   tab = open_game()
   play(tab, answer_to(1))
   tab.click("Watch again")
-  expect tab.is_visible("Morning 1 of 5") and text_of(tab, "output b") == "Toward W | Force 5"
+  expect tab.is_visible("Morning 1 of 5") and wind_shown(tab) == "Toward W | Force 5"
   wait(7s)
-  expect tab.is_visible("Morning 2 of 5") and text_of(tab, "output b") == "Toward NNW | Force 3"
+  expect tab.is_visible("Morning 2 of 5") and wind_shown(tab) == "Toward NNW | Force 3"
   tab.click("Skip")
   expect text_of(tab, "#score") == "100% match"
   tab.click("Start over")
-  expect tab.is_visible("Night 1 of 5") and tab.count(css(".logbook li b")) == 0
+  expect tab.is_visible("Night 1 of 5") and logged(tab) == ""
 }
 
 test "a late click on the button that blows the wind doesn't lose the game for good" {
@@ -120,7 +120,7 @@ test "a late click on the button that blows the wind doesn't lose the game for g
   expect tab.is_visible("Night 1 of 5")
   tab.click("Undo")
   tab.reload()
-  expect text_of(tab, ".logbook li b") == "ESE 4 | SW 4 | SSE 3 | ENE 3 | E 2"
+  expect logged(tab) == "ESE 4 | SW 4 | SSE 3 | ENE 3 | E 2"
 }
 
 test "whichever button is pressed, one more press has the finished game back" {
@@ -134,7 +134,7 @@ test "whichever button is pressed, one more press has the finished game back" {
     }
 
     tab.reload()
-    expect text_of(tab, ".logbook li b") == "W 5 | NNW 3 | WSW 3 | NNW 3 | NNW 6"
+    expect logged(tab) == "W 5 | NNW 3 | WSW 3 | NNW 3 | NNW 6"
   }
 }
 
@@ -147,10 +147,7 @@ test "the offer to undo goes with the next change, so it can't replace some othe
   match each("here", "another tab", "another pond") {
     "here" => tab.press("b")
     "another tab" => tab.store(:local, "sailing-stones", `{"ponds":{"1":{"winds":"24"}}}`)
-    else => {
-      tab.click("Ponds")
-      tab.click(css("a b", text: "2. Open Water"))
-    }
+    else => go_to(tab, 2)
   }
 
   wait(1s)
