@@ -94,51 +94,6 @@ test "the help mentions the link that carries a game" {
   expect tab.has_text(css("dialog"), "“Link to this game”")
 }
 
-test "a phone shows the pond and its controls together, with nothing off the side" {
-  set_time_limit(120s)
-  tab = open_game(address: "/?pond=8")
-  tab.resize(360, 700)
-  button = tab.bounding_box("Let it blow")
-  expect button.y + button.height < 700.0 and not tab.overflows_horizontally(css("html"))
-  play(tab, answer_to(8))
-  expect not tab.overflows_horizontally(css("html"))
-}
-
-// A finger on the pond aims the wind, so it can't scroll to anything that the pond hides.
-test "a phone that's held sideways shows the button that blows the wind" {
-  tab = open_game()
-  tab.resize(844, 390)
-  button = tab.bounding_box("Let it blow")
-  expect button.y + button.height <= 390.0
-}
-
-test "a window of any shape shows the whole pond and that button together" {
-  set_time_limit(120s)
-  tab = open_game(address: "/?pond=8")
-  for width in [320, 390, 568, 667, 768, 860, 861, 932, 1366] {
-    for height in [320, 390, 568, 620, 621, 700, 861, 1024] {
-      // A window that's this small both ways may have to be scrolled, as in layout.tests.
-      if max(width, height) < 568 { continue }
-      tab.resize(width, height)
-      (pond, button) = (tab.bounding_box(css("#pond")), tab.bounding_box("Let it blow"))
-      expect pond.width >= 200.0 and not tab.overflows_horizontally(css("html"))
-      for box in [pond, button] { expect 0.0 <= box.y and box.y + box.height <= F64(height) }
-    }
-  }
-}
-
-test "a full logbook and the verdict fit the smallest phone, either way up" {
-  set_time_limit(120s)
-
-  // A touch screen has larger buttons.
-  tab = open_game(address: "/?pond=8", has_touch: true)
-  tab.store(:local, "sailing-stones", `{"ponds":{"8":{"winds":"2l2l2l2l2l"}}}`)
-  for (width, height) in [(320, 568), (568, 320)] {
-    tab.resize(width, height)
-    expect not tab.overflows_horizontally(css("html, .logbook, .verdict"))
-  }
-}
-
 test "sound can be turned on and off during a morning that splits and grounds" {
   tab = open_game(address: "/?pond=4")
   expect tab.attribute("Sound", "aria-pressed") == "false"

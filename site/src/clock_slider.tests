@@ -1,7 +1,8 @@
 import test_tabs { BrowserTab, css, wait }
 import ./open_night { OpenNight }
 import ./pages {
-  aim, color_on_pond, open_game, play, saved_game, stored_in, text_of, wind_shown, winds_of,
+  aim, color_on_pond, open_game, play, saved_game, stored_in, text_of, time_shown, wind_shown,
+  winds_of,
 }
 import ./paint/frame { Spot, spot_of }
 import ./rules/levels { numbered }
@@ -14,8 +15,6 @@ with test_tabs
 
 const three_nights = "S 4 | SW 3 | W 3"
 const karen = 5
-
-fn time_shown(tab: BrowserTab) -> Text { text_of(tab, "#clock time") }
 
 fn set_clock(tab: BrowserTab, tick: Int) {
   tab.type("Clock", "{tick}")
@@ -156,54 +155,4 @@ test "a pointer or a finger slides the clock, and only a real change of aim puts
   expect time_shown(tab) == "9:30"
   tab.click("Turn left")
   expect time_shown(tab) == "7:00"
-}
-
-fn is_in_window(tab: BrowserTab, target: Str, height: Int) -> Bool {
-  box = tab.bounding_box(target)
-  -1.0 <= box.y and box.y + box.height <= F64(height) + 1.0
-}
-
-test "a window of any shape shows an open night's pond, clock and buttons together" {
-  set_time_limit(120s)
-  tab = saved_game(8, three_nights)
-  tab.press("1")
-  for width in [320, 390, 568, 667, 768, 860, 861, 932, 1366] {
-    for height in [320, 390, 568, 620, 621, 670, 671, 861, 1024] {
-      if max(width, height) < 568 { continue }
-      tab.resize(width, height)
-      expect tab.bounding_box(css("#pond")).width >= 200.0
-      expect not tab.overflows_horizontally(css("html, .wind"))
-      for part in [css("#pond"), "Clock", "Let it blow", "Leave it"] {
-        expect is_in_window(tab, part, height)
-      }
-    }
-  }
-}
-
-test "on a phone, the pond is in view whenever the clock is, however the page has scrolled" {
-  set_time_limit(120s)
-  (width, height) = each((320, 568), (390, 700), (568, 320), (844, 390))
-  tab = open_game(address: "/?pond=5", window: (width, height), has_touch: true)
-  tab.store(:local, "sailing-stones", `{"ponds":{"5":{"winds":"1h1613172g"}}}`)
-  tab.scroll_by(css("#status"), 0.0, 150.0)
-  tab.tap(css(".logbook li:nth-child(2) button"))
-  expect not tab.overflows_horizontally(css("html, .wind, .logbook"))
-
-  // A finger can't land on a clock that's covered.
-  track = tab.bounding_box("Clock")
-  expect is_in_window(tab, "Clock", height) and is_in_window(tab, css("#pond"), height)
-  tab.finger_down("Clock", 8.0, 20.0)
-  tab.finger_move("Clock", track.width, -20.0)
-  tab.finger_up()
-  expect time_shown(tab) == "12:00" and tab.bounding_box("Clock") == track
-
-  for _ in 0..8 {
-    tab.scroll_by(css("#pond"), 0.0, 20.0)
-    pond = tab.bounding_box(css("#pond"))
-
-    // Beside the clock, no more than the sky can be lost.
-    if is_in_window(tab, "Clock", height) { expect pond.y > -0.15 * pond.height }
-  }
-
-  expect tab.bounding_box("Clock").y < track.y - 100.0
 }

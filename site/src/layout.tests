@@ -1,7 +1,7 @@
 // Where the page's parts go, in windows of every size.
 import random
 import test_tabs { BrowserTab, css }
-import ./pages { open_game, wind_shown }
+import ./pages { answer_to, open_game, play, saved_game, time_shown, wind_shown }
 
 with test_tabs
 
@@ -108,4 +108,110 @@ test "a dialog fits any window too" {
     expect not tab.overflows_horizontally(css("html, dialog"))
     expect_apart(tab, "dialog {controls}")
   }
+}
+
+test "a phone shows the pond and its controls together, with nothing off the side" {
+  set_time_limit(120s)
+  tab = open_game(address: "/?pond=8")
+  tab.resize(360, 700)
+  button = tab.bounding_box("Let it blow")
+  expect button.y + button.height < 700.0 and not tab.overflows_horizontally(css("html"))
+  play(tab, answer_to(8))
+  expect not tab.overflows_horizontally(css("html"))
+}
+
+// A finger on the pond aims the wind, so it can't scroll to anything that the pond hides.
+test "a phone that's held sideways shows the button that blows the wind" {
+  tab = open_game()
+  tab.resize(844, 390)
+  button = tab.bounding_box("Let it blow")
+  expect button.y + button.height <= 390.0
+}
+
+test "a window of any shape shows the whole pond and that button together" {
+  set_time_limit(120s)
+  tab = open_game(address: "/?pond=8")
+  for width in [320, 390, 568, 667, 768, 860, 861, 932, 1366] {
+    for height in [320, 390, 568, 620, 621, 700, 861, 1024] {
+      // A window that's this small both ways may have to be scrolled, as the first test shows.
+      if max(width, height) < 568 { continue }
+      tab.resize(width, height)
+      (pond, button) = (tab.bounding_box(css("#pond")), tab.bounding_box("Let it blow"))
+      expect pond.width >= 200.0 and not tab.overflows_horizontally(css("html"))
+      for box in [pond, button] { expect 0.0 <= box.y and box.y + box.height <= F64(height) }
+    }
+  }
+}
+
+test "a full logbook and the verdict fit the smallest phone, either way up" {
+  set_time_limit(120s)
+
+  // A touch screen has larger buttons.
+  tab = open_game(address: "/?pond=8", has_touch: true)
+  tab.store(:local, "sailing-stones", `{"ponds":{"8":{"winds":"2l2l2l2l2l"}}}`)
+  for (width, height) in [(320, 568), (568, 320)] {
+    tab.resize(width, height)
+    expect not tab.overflows_horizontally(css("html, .logbook, .verdict"))
+  }
+}
+
+fn is_in_window(tab: BrowserTab, target: Str, height: Int) -> Bool {
+  box = tab.bounding_box(target)
+  -1.0 <= box.y and box.y + box.height <= F64(height) + 1.0
+}
+
+test "a window of any shape shows an open night's pond, clock and buttons together" {
+  set_time_limit(120s)
+  tab = saved_game(8, "S 4 | SW 3 | W 3")
+  tab.press("1")
+  for width in [320, 390, 568, 667, 768, 860, 861, 932, 1366] {
+    for height in [320, 390, 568, 620, 621, 670, 671, 861, 1024] {
+      if max(width, height) < 568 { continue }
+      tab.resize(width, height)
+      expect pond_width(tab) >= 200.0
+      expect not tab.overflows_horizontally(css("html, .wind"))
+      for part in [css("#pond"), "Clock", "Let it blow", "Leave it"] {
+        expect is_in_window(tab, part, height)
+      }
+    }
+  }
+}
+
+test "on a phone, the pond is in view whenever the clock is, however the page has scrolled" {
+  set_time_limit(120s)
+  (width, height) = each((320, 568), (390, 700), (568, 320), (844, 390))
+  tab = open_game(address: "/?pond=5", window: (width, height), has_touch: true)
+  tab.store(:local, "sailing-stones", `{"ponds":{"5":{"winds":"1h1613172g"}}}`)
+  tab.scroll_by(css("#status"), 0.0, 150.0)
+  tab.tap(css(".logbook li:nth-child(2) button"))
+  expect not tab.overflows_horizontally(css("html, .wind, .logbook"))
+
+  // A finger can't land on a clock that's covered.
+  track = tab.bounding_box("Clock")
+  expect is_in_window(tab, "Clock", height) and is_in_window(tab, css("#pond"), height)
+  tab.finger_down("Clock", 8.0, 20.0)
+  tab.finger_move("Clock", track.width, -20.0)
+  tab.finger_up()
+  expect time_shown(tab) == "12:00" and tab.bounding_box("Clock") == track
+
+  for _ in 0..8 {
+    tab.scroll_by(css("#pond"), 0.0, 20.0)
+    pond = tab.bounding_box(css("#pond"))
+
+    // Beside the clock, no more than the sky can be lost.
+    if is_in_window(tab, "Clock", height) { expect pond.y > -0.15 * pond.height }
+  }
+
+  expect tab.bounding_box("Clock").y < track.y - 100.0
+}
+
+test "the button and its link are in view on the smallest phone, either way up" {
+  set_time_limit(120s)
+  tab = open_game(address: "/?pond=8.2l2l2l2l2l")
+  (width, height) = each((320, 568), (568, 320))
+  tab.resize(width, height)
+  tab.click("Ponds")
+  tab.click("Link to this game")
+  box = tab.bounding_box(css(".carry"))
+  expect box.y + box.height <= F64(height) and not tab.overflows_horizontally(css("dialog"))
 }

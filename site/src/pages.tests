@@ -69,6 +69,7 @@ pub fn saved_game(pond: Int, winds: Str) -> BrowserTab {
 
 pub fn logged(tab: BrowserTab) -> Text { text_of(tab, ".logbook li b") }
 pub fn wind_shown(tab: BrowserTab) -> Text { text_of(tab, "output b") }
+pub fn time_shown(tab: BrowserTab) -> Text { text_of(tab, "#clock time") }
 
 // All that a browser has in its storage, by key.
 pub type Stored = Map<Text, Text>

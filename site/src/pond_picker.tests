@@ -104,14 +104,3 @@ test "a link that's showing goes when another tab changes the game or its best" 
   tab.store(:local, "sailing-stones", `{"ponds":{"1":{` + visit + "}}}")
   expect tab.count(css(".carry input")) == 0
 }
-
-test "the button and its link are in view on the smallest phone, either way up" {
-  set_time_limit(120s)
-  tab = open_game(address: "/?pond=8.2l2l2l2l2l")
-  (width, height) = each((320, 568), (568, 320))
-  tab.resize(width, height)
-  tab.click("Ponds")
-  tab.click("Link to this game")
-  box = tab.bounding_box(css(".carry"))
-  expect box.y + box.height <= F64(height) and not tab.overflows_horizontally(css("dialog"))
-}
