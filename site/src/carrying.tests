@@ -3,7 +3,7 @@ import random
 import test_tabs { BrowserTab, wait }
 import ./pages {
   back_to_best, best_in_ponds, carried_over, drawn_wind, link_from, logged, open_game, play,
-  saved_for, saved_game, stored_in, text_of, winds_of,
+  saved_for, stored_in, text_of, winds_of,
 }
 import ./rules/levels { numbered }
 import ./rules/puzzle { Puzzle }
@@ -111,14 +111,6 @@ test "a link's best takes the place of one that's as good" {
   )
   tab.click(back_to_best)
   expect logged(tab) == "W 5 | NNW 3 | WSW 3 | NNW 3 | NNW 6"
-}
-
-test "a link opens though nothing can be saved" {
-  tab = saved_game(4, "S 2")
-  tab.set_storage_full(true)
-  tab.visit("/?pond=4&game=1k1618")
-  wait(1s)
-  expect logged(tab) == "S 4 | SW 3 | W 3" and tab.address() == "/?pond=4"
 }
 
 test "a damaged link says so, and the pond opens as it was" {

@@ -1,7 +1,7 @@
 import test_tabs { css, wait }
 import ./pages {
-  aim, color_on_pond, go_to, logged, open_game, play, saved_game, stored_in, text_of, wind_shown,
-  winds_of,
+  aim, change_night, color_on_pond, go_to, logged, open_game, play, saved_game, stored_in, text_of,
+  wind_shown, winds_of,
 }
 import ./paint/frame { Spot }
 
@@ -78,8 +78,7 @@ test "a changed morning and the later ones play in turn, and then the game goes 
 test "Skip passes all the changed mornings, and a replay and a challenge have the new wind" {
   set_time_limit(120s)
   tab = saved_game(5, "E 4 | SW 4 | SSE 3 | WSW 3 | S 6")
-  tab.press("1")
-  play(tab, winds_of("ESE 4"))
+  change_night(tab, 1, "ESE 4")
   expect text_of(tab, "#score") == "100% match" and logged(tab) == mended
   tab.click("Challenge a friend")
   expect (tab.copied() else "").ends_with("?pond=5.1h1m13172g")
@@ -110,8 +109,7 @@ test "a night is open in one tab only, until another tab changes the game" {
   second = open_game(address: "/?pond=5")
   first.press("4")
   expect first.is_visible("Night 4 of 5") and text_of(second, "#score") == "83% match"
-  second.press("2")
-  play(second, winds_of("SW 4"))
+  change_night(second, 2, "SW 4")
   for tab in [first, second] { expect text_of(tab, "#score") == "100% match" }
 }
 

@@ -119,6 +119,12 @@ pub fn play(tab: BrowserTab, winds: [Wind]) {
   }
 }
 
+// Opens a played night, which counts from 1, and blows another wind on it.
+pub fn change_night(tab: BrowserTab, night: Int, wind: Str) {
+  tab.press("{night}")
+  play(tab, winds_of(wind))
+}
+
 // The pixel of the pond's canvas that's so many meters east and south of the pond's middle.
 pub fn pixel_at(tab: BrowserTab, at: Spot) -> Spot {
   scale = tab.bounding_box(css("#pond")).width / frame.width

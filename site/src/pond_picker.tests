@@ -1,6 +1,6 @@
 import test_tabs { css }
 import ./pages {
-  go_to, link_from, logged, open_game, play, saved_game, stored_in, text_of, winds_of,
+  change_night, go_to, link_from, logged, open_game, play, saved_game, stored_in, text_of, winds_of,
 }
 import ./rules/wind { Wind }
 
@@ -60,8 +60,7 @@ test "a link has the best match's winds, after a worse game or starting over" {
   tab = open_game(address: "/?pond=5")
   play(tab, winds_of("ESE 4 | SW 4 | SSE 3 | W 3 | S 6"))
   expect link_from(tab) == "/?pond=5&game=1h1m13182g&best=1h1m13182g"
-  tab.press("1")
-  play(tab, winds_of("E 4"))
+  change_night(tab, 1, "E 4")
   expect link_from(tab) == "/?pond=5&game=1g1m13182g&best=1h1m13182g"
   tab.click("Start over")
   expect link_from(tab) == "/?pond=5&game=&best=1h1m13182g" and tab.is_visible("Undo")
