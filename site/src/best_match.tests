@@ -1,9 +1,10 @@
 // A pond's best match, and "Back to my best".
+import json
 import random
 import test_tabs { wait }
 import ./pages {
-  answer_to, back_to_best, best_in_ponds, change_night, go_to, logged, open_game, play, saved_for,
-  text_of, winds_of,
+  answer_to, back_to_best, below_its_best, best_in_ponds, change_night, go_to, logged, open_game,
+  play, saved_for, text_of, winds_of,
 }
 import ./rules/levels
 import ./rules/puzzle
@@ -60,37 +61,14 @@ test "a tie keeps the earlier winds, and a better match takes their place" {
   expect text_of(tab, "#score") == "99% match" and not tab.is_visible(back_to_best)
 }
 
-test "an old best takes the winds of the game that was saved with it, if they make it" {
-  set_time_limit(120s)
-  tab = open_game()
-  best = each(86, 99)
-  tab.store(:local, "sailing-stones", `{"ponds":{"5":{"winds":"1h1m13182g","best":` + "{best}}}}")
-  tab.visit("/?pond=5")
-  expect text_of(tab, "#score") == "86% match" and not tab.is_visible(back_to_best)
-  tab.click("Take back")
-  expect tab.is_visible(back_to_best) == (best == 86) and best_in_ponds(tab) == "{best}%"
-  if best == 86 {
-    tab.click(back_to_best)
-    expect logged(tab).ends_with("S 6") and text_of(tab, "#score") == "86% match"
-  }
-}
-
-test "an old best goes to the game that was saved with it, and not to a later tie" {
-  tab = open_game()
-  tab.store(:local, "sailing-stones", `{"ponds":{"1":{"winds":"241b171b26","best":85}}}`)
-  change_night(tab, 5, "NNW 6")
-  tab.click(back_to_best)
-  expect logged(tab).ends_with("| NW 5")
-}
-
 test "winds that don't make the best score aren't offered, and the next game that does is" {
   set_time_limit(120s)
   tab = open_game()
   damaged = each("zz", "241b", "241b171b00")
   tab.store(
     :local,
-    "sailing-stones",
-    `{"ponds":{"1":{"winds":"241b171b","best":85,"best_winds":"` + damaged + `"}}}`,
+    "sailing-stones/1",
+    json.fill(`{"visit":{"winds":"241b171b","best":85,"best_winds":?}}`, damaged),
   )
   expect tab.is_visible("Night 5 of 5") and not tab.is_visible(back_to_best)
   play(tab, winds_of("NNW 6"))
@@ -99,12 +77,9 @@ test "winds that don't make the best score aren't offered, and the next game tha
   expect text_of(tab, "#score") == "85% match"
 }
 
-const below_its_best = `{"ponds":{"1":{"winds":"241b171b2n","best":99,"best_winds":"241b171b24"}}}`
-
 test "the best isn't offered during a playback or on an open night, and neither ends an Undo" {
   set_time_limit(120s)
-  tab = open_game()
-  tab.store(:local, "sailing-stones", below_its_best)
+  tab = below_its_best()
   look = each("Watch again", "Night 2 NNW 3")
   tab.click(look)
   expect not tab.is_visible(back_to_best)
@@ -117,8 +92,7 @@ test "the best isn't offered during a playback or on an open night, and neither 
 
 test "Undo is for the latest of starting over and going back to the best" {
   set_time_limit(120s)
-  tab = open_game()
-  tab.store(:local, "sailing-stones", below_its_best)
+  tab = below_its_best()
   tab.click("Start over")
   wait(each(1s, 12s))
   tab.click(back_to_best)
@@ -129,8 +103,7 @@ test "Undo is for the latest of starting over and going back to the best" {
 }
 
 test "a double click on the way back to the best does nothing more" {
-  tab = open_game()
-  tab.store(:local, "sailing-stones", below_its_best)
+  tab = below_its_best()
   tab.double_click(back_to_best)
   expect text_of(tab, "#score") == "99% match" and tab.is_visible("Undo")
 }

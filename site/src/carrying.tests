@@ -1,9 +1,10 @@
 // Opening a link that carries a game from another device.
+import json
 import random
-import test_tabs { BrowserTab, wait }
+import test_tabs { wait }
 import ./pages {
   back_to_best, best_in_ponds, carried_over, drawn_wind, link_from, logged, open_game, play,
-  saved_for, stored_in, text_of, winds_of,
+  saved_for, saved_game, stored_in, text_of, winds_of,
 }
 import ./rules/levels { numbered }
 import ./rules/puzzle { Puzzle }
@@ -13,14 +14,6 @@ import ./rules/wind_code
 with test_tabs
 
 const unreadable = "That link's game can't be read."
-
-// A browser that has this saved for its ponds, and then opens the address.
-fn open_over(ponds: Str, address: Str) -> BrowserTab {
-  tab = open_game()
-  tab.store(:local, "sailing-stones", "\{\"ponds\":\{{ponds}}}")
-  tab.visit(address)
-  tab
-}
 
 test "a link opens at the next night, and neither a reload nor Back brings it in again" {
   set_time_limit(120s)
@@ -89,26 +82,15 @@ test "a challenge's game is carried to the challenge, and not to its pond" {
 
 test "a link whose best is lower or missing brings its nights, and the higher best stays" {
   set_time_limit(120s)
-  best = each(`"best":99,"best_winds":"241b171b24"`, `"best":99`)
-  tab = open_over(
-    `"1":{"winds":"",` + best + "}",
-    "/?pond=1&game=241b{each("", "&best=241b171b26")}",
-  )
+  tab = saved_game(1, "", best: "W 5 | NNW 3 | WSW 3 | NNW 3 | W 5")
+  tab.visit("/?pond=1&game=241b{each("", "&best=241b171b26")}")
   expect logged(tab) == "W 5 | NNW 3" and best_in_ponds(tab) == "99%"
-  expect saved_for(tab, 1) == `{"visit":{"winds":"241b",` + best + `},"replaces":""}`
-}
-
-test "an old best takes the winds of the game that a link replaces" {
-  tab = open_over(`"1":{"winds":"241b171b24","best":99}`, "/?pond=1&game=&best=241b171b26")
-  expect saved_for(tab, 1)
-    == `{"visit":{"winds":"","best":99,"best_winds":"241b171b24"},"replaces":"241b171b24"}`
+  expect saved_for(tab, 1) == `{"visit":{"winds":"241b","best":99,"best_winds":"241b171b24"}}`
 }
 
 test "a link's best takes the place of one that's as good" {
-  tab = open_over(
-    `"1":{"winds":"","best":85,"best_winds":"241b171b26"}`,
-    "/?pond=1&game=24&best=241b171b2n",
-  )
+  tab = saved_game(1, "", best: "W 5 | NNW 3 | WSW 3 | NNW 3 | NW 5")
+  tab.visit("/?pond=1&game=24&best=241b171b2n")
   tab.click(back_to_best)
   expect logged(tab) == "W 5 | NNW 3 | WSW 3 | NNW 3 | NNW 6"
 }
@@ -168,17 +150,19 @@ test "Undo is offered just when played nights give way to another game" {
   set_time_limit(120s)
   (here, there, is_offered) = each(
     ("", "1k", false),
-    ("1k16", "1k16", false),
-    ("1k16", "", true),
-    ("1k16", "1k", true),
-    ("1k16", "1k1618", true),
+    ("S 4 | SW 3", "1k16", false),
+    ("S 4 | SW 3", "", true),
+    ("S 4 | SW 3", "1k", true),
+    ("S 4 | SW 3", "1k1618", true),
   )
-  tab = open_over(`"4":{"winds":"` + here + `"}`, "/?pond=4&game={there}")
+  tab = saved_game(4, here)
+  tab.visit("/?pond=4&game={there}")
   expect tab.is_visible(carried_over) == is_offered and tab.is_visible("Undo") == is_offered
 }
 
 test "the offer lasts ten seconds, or until the next change" {
-  tab = open_over(`"4":{"winds":"0o"}`, "/?pond=4&game=1k1618")
+  tab = saved_game(4, "S 2")
+  tab.visit("/?pond=4&game=1k1618")
   wait(8s)
   expect tab.is_visible("Undo")
   if each(true, false) { wait(2s) } else { tab.click("Take back") }
@@ -187,22 +171,15 @@ test "the offer lasts ten seconds, or until the next change" {
 }
 
 test "Undo brings back the winds of a best that the link only equaled" {
-  set_time_limit(120s)
-  best_winds = `,"best_winds":"241b171b26"`
-  tab = open_over(
-    `"1":{"winds":"241b171b26","best":85` + each(best_winds, "") + "}",
-    "/?pond=1&game=24&best=241b171b2n",
-  )
+  tab = saved_game(1, "W 5 | NNW 3 | WSW 3 | NNW 3 | NW 5")
+  tab.visit("/?pond=1&game=24&best=241b171b2n")
   tab.click("Undo")
-  expect saved_for(tab, 1)
-    == `{"visit":{"winds":"241b171b26","best":85` + best_winds + `},"replaces":"241b171b26"}`
+  expect saved_for(tab, 1) == `{"visit":{"winds":"241b171b26","best":85,"best_winds":"241b171b26"}}`
 }
 
 test "Undo keeps a higher best that the link brought" {
-  tab = open_over(
-    `"1":{"winds":"241b171b26","best":85,"best_winds":"241b171b26"}`,
-    "/?pond=1&game=24&best=241b171b24",
-  )
+  tab = saved_game(1, "W 5 | NNW 3 | WSW 3 | NNW 3 | NW 5")
+  tab.visit("/?pond=1&game=24&best=241b171b24")
   tab.click("Undo")
   expect text_of(tab, "#score") == "85% match" and best_in_ponds(tab) == "99%"
   tab.click(back_to_best)
@@ -258,13 +235,7 @@ test "links that go back and forth between two browsers give each the other's ga
     game = wind_code.encode(kept[to].winds)
     best = wind_code.encode(kept[to].best else [])
     expect saved_for(tabs[to], 1)
-      == `{"visit":{"winds":"`
-        + game
-        + `","best":`
-        + "{max(sent, own)}"
-        + `,"best_winds":"`
-        + best
-        + `"}}`
+      == json.fill(`{"visit":{"winds":?,"best":?,"best_winds":?}}`, game, max(sent, own), best)
   }
 }
 

@@ -4,7 +4,7 @@ import test_tabs { wait }
 import ./game_model { Game, bests_of }
 import ./pages {
   answer_to, back_to_best, best_in_ponds, change_night, drawn_wind, go_to, logged, open_game, play,
-  saved_game, text_of, winds_of, written,
+  saved_game, store_game, text_of, winds_of, written,
 }
 import ./rules/levels
 import ./rules/puzzle
@@ -21,14 +21,13 @@ test "a night that couldn't be saved outlasts another tab's save" {
   tab.set_storage_full(true)
   play(tab, answer_to(1)[1..2])
   tab.set_storage_full(false)
-  tab.store(:local, "sailing-stones/2", `{"visit":{"winds":"24"}}`)
+  store_game(tab, 2, "W 5")
   expect logged(tab) == "W 5 | NNW 3"
 }
 
 test "a best that couldn't be saved still doesn't fall" {
   set_time_limit(120s)
-  tab = open_game()
-  tab.store(:local, "sailing-stones", `{"ponds":{"1":{"winds":"241b171b"}}}`)
+  tab = saved_game(1, "W 5 | NNW 3 | WSW 3 | NNW 3")
   tab.set_storage_full(true)
   play(tab, winds_of("W 5"))
   change_night(tab, 5, "NNW 6")

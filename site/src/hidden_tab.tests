@@ -2,7 +2,8 @@
 import random
 import test_tabs { wait }
 import ./pages {
-  back_to_best, carried_over, drawn_wind, logged, open_game, play, saved_game, written,
+  back_to_best, below_its_best, carried_over, drawn_wind, logged, open_game, play, saved_game,
+  store_game, written,
 }
 import ./rules/wind { Wind }
 import ./rules/wind_code
@@ -59,7 +60,7 @@ test "a tab that was frozen meets the game as it stands, with its link or its of
   if not is_link_in { tab.hide() }
   tab.visit("/?pond=5&game=1g")
   if is_link_in { tab.hide() }
-  tab.store(:local, "sailing-stones", `{"ponds":{"5":{"winds":"2424"}}}`, is_heard: false)
+  store_game(tab, 5, "W 5 | W 5", is_heard: false)
   tab.show()
   expect tab.is_visible("Undo") == not is_link_in
   if not is_link_in { tab.click("Undo") }
@@ -122,12 +123,7 @@ type Offer = start_over | back_to_best | link
 
 test "every offer to undo is in sight for ten seconds, and once it's gone it stays gone" {
   set_time_limit(120s)
-  tab = open_game()
-  tab.store(
-    :local,
-    "sailing-stones",
-    `{"ponds":{"1":{"winds":"241b171b2n","best":99,"best_winds":"241b171b24"}}}`,
-  )
+  tab = below_its_best()
   match each(Offer.start_over, :back_to_best, :link) {
     :start_over => tab.click("Start over")
     :back_to_best => tab.click(back_to_best)

@@ -1,7 +1,7 @@
 // Where the page's parts go, in windows of every size.
 import random
 import test_tabs { BrowserTab, css }
-import ./pages { answer_to, open_game, play, saved_game, time_shown, wind_shown }
+import ./pages { answer_to, open_game, play, saved_game, store_game, time_shown, wind_shown }
 
 with test_tabs
 
@@ -148,7 +148,7 @@ test "a full logbook and the verdict fit the smallest phone, either way up" {
 
   // A touch screen has larger buttons.
   tab = open_game(address: "/?pond=8", has_touch: true)
-  tab.store(:local, "sailing-stones", `{"ponds":{"8":{"winds":"2l2l2l2l2l"}}}`)
+  store_game(tab, 8, "WNW 6 | WNW 6 | WNW 6 | WNW 6 | WNW 6")
   for (width, height) in [(320, 568), (568, 320)] {
     tab.resize(width, height)
     expect not tab.overflows_horizontally(css("html, .logbook, .verdict"))
@@ -181,7 +181,7 @@ test "on a phone, the pond is in view whenever the clock is, however the page ha
   set_time_limit(120s)
   (width, height) = each((320, 568), (390, 700), (568, 320), (844, 390))
   tab = open_game(address: "/?pond=5", window: (width, height), has_touch: true)
-  tab.store(:local, "sailing-stones", `{"ponds":{"5":{"winds":"1h1613172g"}}}`)
+  store_game(tab, 5, "ESE 4 | SW 3 | SSE 3 | WSW 3 | S 6")
   tab.scroll_by(css("#status"), 0.0, 150.0)
   tab.tap(css(".logbook li:nth-child(2) button"))
   expect not tab.overflows_horizontally(css("html, .wind, .logbook"))

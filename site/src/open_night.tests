@@ -1,7 +1,7 @@
 import test_tabs { css, wait }
 import ./pages {
-  aim, change_night, color_on_pond, go_to, logged, open_game, play, saved_game, stored_in, text_of,
-  wind_shown, winds_of,
+  aim, change_night, color_on_pond, go_to, logged, open_game, play, saved_game, store_game,
+  stored_in, text_of, wind_shown, winds_of,
 }
 import ./paint/frame { Spot }
 
@@ -116,7 +116,7 @@ test "a night is open in one tab only, until another tab changes the game" {
 test "a night stays open while another pond is saved, or while Escape closes the help" {
   tab = saved_game(1, "W 5")
   tab.press("1")
-  tab.store(:local, "sailing-stones", `{"ponds":{"1":{"winds":"24"},"2":{"winds":"24"}}}`)
+  store_game(tab, 2, "W 5")
   tab.click("How to play")
   tab.press("escape")
   expect tab.count(css("dialog")) == 0 and tab.is_visible("Leave it")

@@ -1,4 +1,5 @@
 // Steps that the page tests share.
+import json
 import random
 import test_tabs { BrowserTab, TestColor, css, open_blank_tab, wait }
 import ./paint/frame { Spot }
@@ -42,6 +43,7 @@ pub fn go_to(tab: BrowserTab, pond: Int) {
 
 // Reads winds as the logbook writes them, as in "ESE 4 | SW 3".
 pub fn winds_of(text: Str) -> List<Wind> {
+  if text.is_empty() { return [] }
   text.split_text(" | ").list().map(written => {
     (label, force) = written.cut(' ')
     Wind {
@@ -59,12 +61,38 @@ pub fn drawn_wind(edit rng: random.Rng) -> Wind {
   Wind { heading: Heading.n.turned(rng.below(16)), force: rng.between(1, 6) }
 }
 
-// This is quicker than playing the winds. It's saved as an older version would save it.
-pub fn saved_game(pond: Int, winds: Str) -> BrowserTab {
-  tab = open_game(address: "/?pond={pond}")
+// What today's page saves for a game. Unless `best` has other winds, a finished game is its own
+// best. The older versions' form is only in older_saves.tests.
+pub fn save_of(pond: Int, winds: Str, best: Str? = none) -> Text {
   code = wind_code.encode(winds_of(winds))
-  tab.store(:local, "sailing-stones", "\{\"ponds\":\{\"{pond}\":\{\"winds\":\"{code}\"}}}")
+  best_winds = winds_of(best else winds)
+  if best_winds.size < 5 { return json.fill(`{"visit":{"winds":?}}`, code) }
+  score = Puzzle(numbered[pond - 1].recipe).score(best_winds)
+  best_code = wind_code.encode(best_winds)
+  json.fill(`{"visit":{"winds":?,"best":?,"best_winds":?}}`, code, score, best_code)
+}
+
+// Saves a game as another tab would. A tab that's frozen doesn't hear of that.
+pub fn store_game(
+  tab: BrowserTab,
+  pond: Int,
+  winds: Str,
+  best: Str? = none,
+  is_heard: Bool = true,
+) {
+  tab.store(:local, "sailing-stones/{pond}", save_of(pond, winds, best: best), is_heard: is_heard)
+}
+
+// A tab that has this game. That's quicker than playing its winds.
+pub fn saved_game(pond: Int, winds: Str, best: Str? = none) -> BrowserTab {
+  tab = open_game(address: "/?pond={pond}")
+  store_game(tab, pond, winds, best: best)
   tab
+}
+
+// A tab on pond 1, with a match of 85% and a best of 99%.
+pub fn below_its_best() -> BrowserTab {
+  saved_game(1, "W 5 | NNW 3 | WSW 3 | NNW 3 | NNW 6", best: "W 5 | NNW 3 | WSW 3 | NNW 3 | W 5")
 }
 
 pub fn logged(tab: BrowserTab) -> Text { text_of(tab, ".logbook li b") }

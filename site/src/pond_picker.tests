@@ -1,6 +1,7 @@
 import test_tabs { css }
 import ./pages {
-  change_night, go_to, link_from, logged, open_game, play, saved_game, stored_in, text_of, winds_of,
+  change_night, go_to, link_from, logged, open_game, play, saved_game, store_game, stored_in,
+  text_of, winds_of,
 }
 import ./rules/wind { Wind }
 
@@ -73,19 +74,6 @@ test "a challenge's link leads to the challenge" {
   expect link_from(tab) == "/?pond=5.1h1613172g&game=1h16"
 }
 
-test "a link has a best only if there are winds that make it" {
-  set_time_limit(120s)
-  (best, ending) = each(
-    (`"best":85`, "&best=241b171b26"),
-    (`"best":99`, ""),
-    (`"best":99,"best_winds":"241b171b00"`, ""),
-  )
-  tab = open_game()
-  tab.store(:local, "sailing-stones", `{"ponds":{"1":{"winds":"241b171b26",` + best + "}}}")
-  saved = stored_in(tab)
-  expect link_from(tab) == "/?pond=1&game=241b171b26{ending}" and stored_in(tab) == saved
-}
-
 test "a link from an open night has the winds that were played, and leaves it open" {
   tab = saved_game(4, "S 4 | SW 3")
   tab.press("1")
@@ -99,7 +87,7 @@ test "a link that's showing goes when another tab changes the game or its best" 
   tab.click("Ponds")
   tab.click("Link to this game")
   expect tab.count(css(".carry input")) == 1
-  visit = each(`"winds":"241b"`, `"winds":"24","best":85,"best_winds":"241b171b26"`)
-  tab.store(:local, "sailing-stones", `{"ponds":{"1":{` + visit + "}}}")
+  (winds, best) = each(("W 5 | NNW 3", ""), ("W 5", "W 5 | NNW 3 | WSW 3 | NNW 3 | NW 5"))
+  store_game(tab, 1, winds, best: best)
   expect tab.count(css(".carry input")) == 0
 }

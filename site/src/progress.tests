@@ -1,6 +1,6 @@
 // What one tab saves, and what it makes of a save that has been damaged.
 import test_tabs
-import ./pages { answer_to, go_to, logged, open_game, play, saved_for, text_of }
+import ./pages { answer_to, go_to, logged, open_game, play, save_of, saved_for, winds_of }
 
 with test_tabs
 
@@ -18,38 +18,17 @@ test "a game carries on after a reload, even one in the middle of a morning" {
 
 test "the game can be played when what's saved is damaged, or nothing can be saved" {
   tab = open_game()
-  tab.store(:local, "sailing-stones", each("[", `{"ponds":{"1":{"winds":"zz"}}}`))
+  tab.store(:local, "sailing-stones/1", each("[", `{"visit":{"winds":"zz"}}`))
   tab.reload()
   tab.set_storage_full(true)
   play(tab, answer_to(1)[..1])
   expect tab.is_visible("Night 2 of 5")
 }
 
-// rules/pins.tests pins the trails. This pins how a game is stored, and runs the rules as
-// JavaScript.
-test "a game that the first version saved still opens, with the same winds and marks" {
-  tab = open_game()
-  tab.store(:local, "sailing-stones", `{"ponds":{"5":{"winds":"1h1m130z2g","best":99}}}`)
-  tab.visit("/?pond=5")
-  expect logged(tab) == "ESE 4 | SW 4 | SSE 3 | ENE 3 | S 6"
-  expect text_of(tab, ".verdict li")
-    == "Agnes 66% | Bea 72% | Cora 84% | Diane 57% | Edith 88% | Ida 86% | June 84% | Karen 100%"
-  tab.click("Take back")
-  expect saved_for(tab, 5) == `{"visit":{"winds":"1h1m130z","best":99},"replaces":"1h1m130z2g"}`
-}
-
 test "an open game outlasts a save that's been cleared or damaged" {
   tab = open_game()
   play(tab, answer_to(1)[..1])
-  (key, text) = each(
-    ("sailing-stones", "\{}"),
-    ("sailing-stones", "["),
-    ("sailing-stones", `{"ponds":{"1":{"winds":"zz"}}}`),
-    ("sailing-stones/1", "\{}"),
-    ("sailing-stones/1", "["),
-    ("sailing-stones/1", `{"visit":{"winds":"zz"}}`),
-  )
-  tab.store(:local, key, text)
+  tab.store(:local, "sailing-stones/1", each("\{}", "[", `{"visit":{"winds":"zz"}}`))
   expect logged(tab) == "W 5"
 }
 
@@ -73,4 +52,16 @@ test "a pond whose save can't be read hides no other" {
   expect logged(tab) == "W 5"
   go_to(tab, 2)
   expect tab.is_visible("Night 1 of 5")
+}
+
+test "the tests' saved games are just what the page saves" {
+  set_time_limit(120s)
+  tab = open_game()
+  play(tab, winds_of("W 5 | NNW 3 | WSW 3 | NNW 3"))
+  expect saved_for(tab, 1) == save_of(1, logged(tab))
+  play(tab, winds_of("W 5"))
+  best = logged(tab)
+  expect saved_for(tab, 1) == save_of(1, best)
+  tab.click("Start over")
+  expect saved_for(tab, 1) == save_of(1, "", best: best)
 }

@@ -3,8 +3,8 @@ import random
 import test_tabs { BrowserTab, wait }
 import ./game_model { Game, bests_of }
 import ./pages {
-  Stored, answer_to, back_to_best, best_in_ponds, drawn_wind, go_to, logged, open_game, play,
-  saved_for, saved_game, stored_in, text_of, winds_of, written,
+  Stored, answer_to, best_in_ponds, drawn_wind, go_to, logged, open_game, play, save_of, saved_for,
+  saved_game, store_game, stored_in, text_of, winds_of, written,
 }
 import ./rules/levels
 import ./rules/puzzle
@@ -58,51 +58,28 @@ test "taking back a night in an old tab doesn't erase the nights that another ha
 test "a morning plays on while another tab saves a different pond, but not once it's taken back" {
   tab = open_game()
   tab.click("Let it blow")
-  tab.store(:local, "sailing-stones/2", `{"visit":{"winds":"24"}}`)
+  store_game(tab, 2, "W 5")
   expect tab.is_visible("Morning 1 of 5")
-  tab.store(:local, "sailing-stones/1", `{"visit":{"winds":""}}`)
+  store_game(tab, 1, "")
   expect tab.is_visible("Night 1 of 5")
 }
 
 test "a move keeps what another tab has saved, though it hasn't heard of that yet" {
   tab = open_game(address: "/?pond=1")
-  best = `"best":99,"best_winds":"241b171b24"`
-  tab.store(:local, "sailing-stones/1", `{"visit":{"winds":"",` + best + "}}", is_heard: false)
+  store_game(tab, 1, "", best: "W 5 | NNW 3 | WSW 3 | NNW 3 | W 5", is_heard: false)
   play(tab, winds_of("W 5"))
-  expect saved_for(tab, 1) == `{"visit":{"winds":"24",` + best + "}}"
-}
-
-test "a tab that still runs an older version changes just the games that it plays" {
-  set_time_limit(120s)
-  tab = saved_game(1, "W 5 | NNW 3 | WSW 3 | NNW 3")
-  play(tab, winds_of("W 5"))
-  tab.store(:local, "sailing-stones", `{"ponds":{"1":{"winds":"241b171b"},"2":{"winds":"24"}}}`)
-  tab.reload()
-  expect text_of(tab, "#score") == "99% match"
-
-  // It finishes this pond too, and less well.
-  finished = `{"winds":"241b171b26","best":85,"best_winds":"241b171b26"}`
-  tab.store(:local, "sailing-stones", `{"ponds":{"1":` + finished + `,"2":{"winds":"24"}}}`)
-  expect text_of(tab, "#score") == "85% match" and best_in_ponds(tab) == "99%"
-  tab.click(back_to_best)
-  tab.reload()
-  expect text_of(tab, "#score") == "99% match"
-  go_to(tab, 2)
-  expect logged(tab) == "W 5"
+  expect saved_for(tab, 1) == `{"visit":{"winds":"24","best":99,"best_winds":"241b171b24"}}`
 }
 
 type Move = blow | take_back | start_over | reload | visit_another_pond
 
-// Opening a tab is slow, so this takes a few long runs of moves and not many short ones.
-test "two tabs on one pond play one game, whichever of them makes each move" {
-  set_time_limit(120s)
-  var rng = random.new(each(0..3))
+// `first` has the ranger's first four winds on pond 1. This opens a second tab, and makes drawn
+// moves in both.
+pub fn play_one_game_in_two_tabs(first: BrowserTab, seed: Int) {
+  var rng = random.new(seed)
   var moves = Move.all.list() + Move.all.list() + List.filled(6, Move.blow)
   rng.shuffle(edit moves)
 
-  first = open_game()
-  first.store(:local, "sailing-stones", `{"ponds":{"1":{"winds":"241b171b"}}}`)
-  first.reload()
   second = open_game()
   var nights: List<Text> = ["W 5", "NNW 3", "WSW 3", "NNW 3"]
   for move in moves {
@@ -129,6 +106,12 @@ test "two tabs on one pond play one game, whichever of them makes each move" {
 
     for either in [first, second] { expect logged(either) == nights.join(" | ") }
   }
+}
+
+// Opening a tab is slow, so this takes a few long runs of moves and not many short ones.
+test "two tabs on one pond play one game, whichever of them makes each move" {
+  set_time_limit(120s)
+  play_one_game_in_two_tabs(saved_game(1, "W 5 | NNW 3 | WSW 3 | NNW 3"), each(0..3))
 }
 
 // A real tab works on its own copy of the storage, and hears of others' writes a moment later. So
@@ -168,7 +151,8 @@ test "links for three ponds that open at once, unseen, are all kept" {
 test "links that replace two ponds' games at once both keep their nights and their bests" {
   set_time_limit(120s)
   var before = Stored()
-  before["sailing-stones"] = `{"ponds":{"5":{"winds":"1h"},"1":{"winds":"24"}}}`
+  before["sailing-stones/5"] = save_of(5, "ESE 4")
+  before["sailing-stones/1"] = save_of(1, "W 5")
   fifth = open_game(
     address: "/?pond=5&game=1h1m13172g&best=1h1m13172g",
     browser: "copy 5",

@@ -1,11 +1,13 @@
 import test_tabs { css, wait }
-import ./pages { answer_to, color_on_pond, go_to, logged, open_game, play, text_of, wind_shown }
+import ./pages {
+  answer_to, color_on_pond, go_to, logged, open_game, play, saved_game, store_game, text_of,
+  wind_shown, written,
+}
 import ./paint/frame { Spot }
 import ./rules/levels { numbered }
 import ./rules/puzzle { Puzzle }
 import ./rules/season { Season }
 import ./rules/wind { Heading, Wind }
-import ./rules/wind_code
 
 with test_tabs
 
@@ -46,8 +48,7 @@ test "a wrong last wind is marked stone by stone, and shown in red" {
 }
 
 test "trails that only stop short aren't said to be off the sketch" {
-  tab = open_game()
-  tab.store(:local, "sailing-stones", `{"ponds":{"1":{"winds":"241b171b00"}}}`)
+  tab = saved_game(1, "W 5 | NNW 3 | WSW 3 | NNW 3 | N 1")
   expect text_of(tab, "#score") == "91% match"
   expect text_of(tab, ".verdict p")
     == "Close. Your trails keep to the sketch, but leave some of it out."
@@ -61,11 +62,7 @@ test "whatever the last wind, what the remark says of the trails is so" {
   for heading in Heading.all {
     for force in [1, 4, 6] {
       winds = puzzle.answer.winds()[..4].list() + [Wind { heading, force }]
-      tab.store(
-        :local,
-        "sailing-stones",
-        `{"ponds":{"1":{"winds":"` + wind_code.encode(winds) + `"}}}`,
-      )
+      store_game(tab, 1, written(winds))
       marks = puzzle.marks(Season(puzzle.answer.playa, winds: winds).stones())
       has_red = marks.any(mark => not mark.strays.is_empty())
       is_perfect = marks.all(mark => mark.likeness.is_perfect())
@@ -107,8 +104,7 @@ test "watching again shows each night's wind in turn, and changes nothing" {
 
 test "a late click on the button that blows the wind doesn't lose the game for good" {
   set_time_limit(120s)
-  tab = open_game(address: "/?pond=5")
-  tab.store(:local, "sailing-stones", `{"ponds":{"5":{"winds":"1h1m130z"}}}`)
+  tab = saved_game(5, "ESE 4 | SW 4 | SSE 3 | ENE 3")
   tab.click("Let it blow")
   button = tab.bounding_box("Let it blow")
   tab.point_at("Let it blow", button.width - 40.0, button.height - 5.0)
@@ -125,8 +121,7 @@ test "a late click on the button that blows the wind doesn't lose the game for g
 
 test "whichever button is pressed, one more press has the finished game back" {
   set_time_limit(120s)
-  tab = open_game()
-  tab.store(:local, "sailing-stones", `{"ponds":{"1":{"winds":"241b171b2n"}}}`)
+  tab = saved_game(1, "W 5 | NNW 3 | WSW 3 | NNW 3 | NNW 6")
   for label in tab.texts(css("main button")) {
     tab.click(label)
     if ["Undo", "Skip", "Let it blow"].first_where(it => tab.is_visible(it)) is some(way_back) {
@@ -140,13 +135,12 @@ test "whichever button is pressed, one more press has the finished game back" {
 
 test "the offer to undo goes with the next change, so it can't replace some other game" {
   set_time_limit(120s)
-  tab = open_game()
-  tab.store(:local, "sailing-stones", `{"ponds":{"1":{"winds":"241b171b2n"}}}`)
+  tab = saved_game(1, "W 5 | NNW 3 | WSW 3 | NNW 3 | NNW 6")
   tab.click("Start over")
   expect tab.is_visible("Undo")
   match each("here", "another tab", "another pond") {
     "here" => tab.press("b")
-    "another tab" => tab.store(:local, "sailing-stones", `{"ponds":{"1":{"winds":"24"}}}`)
+    "another tab" => store_game(tab, 1, "W 5")
     else => go_to(tab, 2)
   }
 
@@ -155,11 +149,10 @@ test "the offer to undo goes with the next change, so it can't replace some othe
 }
 
 test "a challenge's link goes when another tab changes the game" {
-  tab = open_game()
-  tab.store(:local, "sailing-stones", `{"ponds":{"1":{"winds":"241b171b2k"}}}`)
+  tab = saved_game(1, "W 5 | NNW 3 | WSW 3 | NNW 3 | W 6")
   tab.click("Challenge a friend")
   expect tab.count(css(".verdict input")) == 1
-  tab.store(:local, "sailing-stones", `{"ponds":{"1":{"winds":"241b171b2n"}}}`)
+  store_game(tab, 1, "W 5 | NNW 3 | WSW 3 | NNW 3 | NNW 6")
   expect text_of(tab, "#score") == "85% match" and tab.count(css(".verdict input")) == 0
 }
 
