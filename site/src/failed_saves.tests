@@ -15,6 +15,24 @@ with test_tabs
 
 const not_saved = "Your changes couldn't be saved on this device."
 
+test "the warning stays until it's answered, and comes back when a later save fails" {
+  set_time_limit(120s)
+  tab = open_game(address: "/?pond=5")
+  tab.set_storage_full(true)
+  play(tab, winds_of("ESE 4"))
+  wait(1m)
+  expect tab.is_visible(not_saved)
+  tab.click("OK")
+  expect not tab.is_visible(not_saved)
+  tab.set_storage_full(false)
+  play(tab, winds_of("SW 4"))
+  tab.set_storage_full(true)
+  play(tab, winds_of("SSE 3"))
+  expect tab.is_visible(not_saved)
+  tab.reload()
+  expect logged(tab) == "ESE 4 | SW 4"
+}
+
 test "a night that couldn't be saved outlasts another tab's save" {
   tab = open_game()
   play(tab, answer_to(1)[..1])

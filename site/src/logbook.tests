@@ -1,5 +1,5 @@
 import test_tabs { css }
-import ./pages { logged, open_game, play, text_of, wind_shown }
+import ./pages { answer_to, logged, open_game, play, text_of, wind_shown, winds_of, written }
 import ./rules/wind { Wind }
 
 with test_tabs
@@ -42,4 +42,15 @@ test "a hint is for one night, and points back to a night that went wrong" {
   expect text_of(tab, ".hint") == "The ranger says: “Night 2 went differently. I'd go back to it.”"
   tab.click("Take back")
   expect tab.count(css(".hint")) == 0
+}
+
+test "a challenge's hints go by the friend's winds, and not the ranger's" {
+  tab = open_game(address: "/?pond=5.1g1m13182g")
+  tab.click("Hint")
+  expect text_of(tab, ".hint") == "The ranger says: “That night it blew toward the east.”"
+  play(tab, winds_of("ESE 4"))
+  expect logged(tab) == written(answer_to(5)[..1])
+  tab.click("Hint")
+  expect text_of(tab, ".hint") == "The ranger says: “Night 1 went differently. I'd go back to it.”"
+  expect tab.is_visible("Open night 1")
 }

@@ -3,8 +3,8 @@
 import json
 import test_tabs { BrowserTab, wait }
 import ./pages {
-  back_to_best, best_in_ponds, change_night, go_to, link_from, logged, open_game, play, saved_for,
-  stored_in, text_of, winds_of,
+  Stored, back_to_best, best_in_ponds, change_night, go_to, link_from, logged, open_game, play,
+  saved_for, stored_in, text_of, winds_of,
 }
 import ./several_tabs { play_one_game_in_two_tabs }
 
@@ -29,6 +29,27 @@ test "a game that the first version saved still opens, with the same winds and m
     == "Agnes 66% | Bea 72% | Cora 84% | Diane 57% | Edith 88% | Ida 86% | June 84% | Karen 100%"
   tab.click("Take back")
   expect saved_for(tab, 5) == `{"visit":{"winds":"1h1m130z","best":99},"replaces":"1h1m130z2g"}`
+}
+
+test "both kinds of save open side by side, and a move writes only its own pond's key" {
+  set_time_limit(120s)
+  var stored = Stored()
+  stored["sailing-stones"] = `{"ponds":{"5":{"winds":"1h1m13182g","best":86},"4":{"winds":"0o"}}}`
+  stored["sailing-stones/5"] =
+    `{"visit":{"winds":"1g","best":86,"best_winds":"1h1m13182g"},"replaces":"1h1m13182g"}`
+  stored["sailing-stones/wild-7"] = `{"visit":{"winds":"2n1n"}}`
+  tab = open_game(address: "/?pond=wild-7", stored: stored)
+  expect logged(tab) == "NNW 6 | WSW 4"
+  tab.visit("/?pond=4")
+  expect logged(tab) == "S 2"
+  tab.visit("/?pond=5")
+  expect logged(tab) == "E 4" and stored_in(tab) == stored
+
+  tab.click(back_to_best)
+  expect text_of(tab, "#score") == "86% match"
+  stored["sailing-stones/5"] =
+    `{"visit":{"winds":"1h1m13182g","best":86,"best_winds":"1h1m13182g"},"replaces":"1h1m13182g"}`
+  expect stored_in(tab) == stored
 }
 
 test "a finished game that was saved with no best becomes the best at the next move" {

@@ -37,6 +37,18 @@ test "a wild pond and today's pond have addresses of their own" {
   expect text_of(tab, ".notebook h2") == "The pond of {date}"
 }
 
+test "an address with no pond goes to the first that has no star" {
+  set_time_limit(120s)
+  tab = open_game(address: "/?pond=1&game=0k0k0k0k0k")
+  expect text_of(tab, "#score") == "3% match"
+  tab.visit("/")
+  expect tab.address() == "/?pond=1" and text_of(tab, "#score") == "3% match"
+  tab.visit("/?pond=1&game=241b000000")
+  expect text_of(tab, "#score") == "69% match"
+  tab.visit("/")
+  expect tab.address() == "/?pond=2" and tab.title() == "Open Water · The Sailing Stones"
+}
+
 test "a broken address says so, and opens a pond that exists" {
   tab = open_game(address: "/?pond=99")
   expect tab.is_visible("That link doesn't lead to a pond, so here's another.")

@@ -1,7 +1,7 @@
 import test_tabs { css, wait }
 import ./pages {
-  answer_to, color_on_pond, go_to, logged, open_game, play, saved_game, store_game, text_of,
-  wind_shown, written,
+  answer_to, best_in_ponds, color_on_pond, go_to, link_from, logged, open_game, play, saved_game,
+  store_game, text_of, wind_shown, winds_of, written,
 }
 import ./paint/frame { Spot }
 import ./rules/levels { numbered }
@@ -54,6 +54,20 @@ test "trails that only stop short aren't said to be off the sketch" {
     == "Close. Your trails keep to the sketch, but leave some of it out."
 }
 
+test "a fair match has one star and a poor one has none, each with its own remark" {
+  set_time_limit(120s)
+  tab = open_game(address: "/?pond=5&game=1h1m130z2g")
+  expect text_of(tab, "#score") == "78% match"
+  expect tab.attribute(css(".stars"), "aria-label") == "1 of 3 stars"
+  expect text_of(tab, ".verdict p")
+    == "There's a likeness. A hint will say which night went astray."
+  tab.visit("/?pond=5&game=1g1m13182g")
+  expect text_of(tab, "#score") == "32% match"
+  expect tab.attribute(css(".stars"), "aria-label") == "0 of 3 stars"
+  expect text_of(tab, ".verdict p") == "Fine trails, but not the ones in the sketch."
+  expect best_in_ponds(tab) == "78%"
+}
+
 test "whatever the last wind, what the remark says of the trails is so" {
   set_time_limit(120s)
   tab = open_game()
@@ -100,6 +114,20 @@ test "watching again shows each night's wind in turn, and changes nothing" {
   expect text_of(tab, "#score") == "100% match"
   tab.click("Start over")
   expect tab.is_visible("Night 1 of 5") and logged(tab) == ""
+}
+
+test "only the verdict has Start over, which puts the aim back and can be undone" {
+  set_time_limit(120s)
+  tab = open_game(address: "/?pond=5")
+  play(tab, winds_of("ESE 4 | SW 4"))
+  expect not tab.is_visible("Start over")
+  play(tab, winds_of("SSE 3 | WSW 3 | S 6"))
+  tab.click("Start over")
+  expect wind_shown(tab) == "Toward E | Force 2"
+  tab.click("Undo")
+  expect text_of(tab, "#score") == "100% match" and tab.is_visible("Start over")
+  tab.press("2")
+  expect tab.is_visible("Night 2 of 5") and not tab.is_visible("Start over")
 }
 
 test "a late click on the button that blows the wind doesn't lose the game for good" {
@@ -170,4 +198,19 @@ test "a friend who opens a challenge has the player's trails to match, and not t
   expect tab.is_visible("A friend's trails") and tab.is_visible("Night 1 of 5")
   play(tab, winds)
   expect text_of(tab, "#score") == "100% match" and tab.count(css(".verdict li")) == 8
+}
+
+test "a daily pond leads on to a wild one, and has links and a save of its own" {
+  set_time_limit(120s)
+  tab = open_game(address: "/?pond=2027-01-09&game=1p1n0g1o1c")
+  expect text_of(tab, "#score") == "100% match"
+  expect tab.is_visible("A wild pond") and not tab.is_visible("Next pond")
+  tab.click("Challenge a friend")
+  expect (tab.copied() else "").ends_with("/?pond=2027-01-09.1p1n0g1o1c")
+  expect link_from(tab) == "/?pond=2027-01-09&game=1p1n0g1o1c&best=1p1n0g1o1c"
+  tab.reload()
+  expect text_of(tab, "#score") == "100% match"
+  expect tab.stored_keys(:local) == ["sailing-stones/2027-01-09"]
+  expect tab.stored(:local, "sailing-stones/2027-01-09")
+    == `{"visit":{"winds":"1p1n0g1o1c","best":100,"best_winds":"1p1n0g1o1c"}}`
 }
