@@ -5,7 +5,6 @@ import widgets/toasts
 import ./open_night { OpenNight }
 import ./playback { Playback }
 import ./progress
-import ./rules/best { Best }
 import ./rules/game_link { GameLink }
 import ./rules/levels { Level, find_level }
 import ./rules/morning { Tick }
@@ -98,8 +97,8 @@ pub fn address_of(pond: Level) -> Href { "?pond={pond.id}" }
 pub fn address_of_game() -> Href {
   link = as_link()
   winds = wind_code.encode(link.winds)
-  best = link.best else return "?pond={@level.id}&game={winds}"
-  "?pond={@level.id}&game={winds}&best={wind_code.encode(best)}"
+  best_winds = link.best else return "?pond={@level.id}&game={winds}"
+  "?pond={@level.id}&game={winds}&best={wind_code.encode(best_winds)}"
 }
 
 fn level_in_address() -> Level? { find_level(try router.query("pond")) }
@@ -129,9 +128,9 @@ fn open(wanted: Level) {
 }
 
 fn follow_game_link() {
-  (game, best) = (router.query("game"), router.query("best"))
-  if game is none and best is none { return }
-  if GameLink.read(game, best) is some(link) {
+  (game_code, best_code) = (router.query("game"), router.query("best"))
+  if game_code is none and best_code is none { return }
+  if GameLink.read(game_code, best_code) is some(link) {
     catch_up()
     if would_lose_nights(link) {
       // The offer to undo goes with its tab, which could be closed unseen.
@@ -153,21 +152,23 @@ fn would_lose_nights(link: GameLink) -> Bool {
 }
 
 fn carry_in(link: GameLink) {
-  GameLink { winds, best } = as_link()
+  before = as_link()
   offers_undo = would_lose_nights(link)
   @season = Season(@puzzle.answer.playa, winds: link.winds)
-  save_change(carried_best: link.best)
+  save_change(preferred_best: link.best)
   if offers_undo {
-    @discarded = Discarded { winds, best, notice: "Your game has been carried over." }
+    @discarded = Discarded {
+      winds: before.winds,
+      best: before.best,
+      notice: "Your game has been carried over.",
+    }
   }
 }
 
 fn as_link() -> GameLink {
-  var best = Best(@puzzle, @saved_best.0, @saved_best.1)
-
-  // The first version kept no winds with a best, but the game that it left may have them.
-  if best.winds is none { best.count(@puzzle, @season.winds()) }
-  GameLink { winds: @season.winds(), best: best.winds }
+  var sent = copy @best_match
+  sent.adopt(@puzzle, @season.winds())
+  GameLink { winds: @season.winds(), best: sent.winds }
 }
 
 live saved_winds = progress.winds_at(@level.id)
@@ -181,7 +182,7 @@ task follow_other_tabs {
 
 // A hidden tab may have been frozen, and not have heard of what the others saved.
 fn catch_up() {
-  progress.read_again(@level.id)
+  progress.refresh(@level.id)
   winds = @saved_winds else return
   if winds == @season.winds() { return }
   @season = Season(@puzzle.answer.playa, winds: winds)
@@ -194,14 +195,16 @@ pub fn start_over() {
 }
 
 // This is a step of its own, so that the winds are checked only when the best changes.
-live saved_best = (progress.best_at(@level.id), progress.best_winds_at(@level.id))
-live best_winds = Best(@puzzle, @saved_best.0, @saved_best.1).winds
+live saved_best = progress.best_at(@level.id)
+live best_match = @saved_best.checked(@puzzle)
 
-pub live offers_best =
-  @playback is none and @opened is none and @best_winds is some(winds) and winds != @season.winds()
+pub live offers_best = @playback is none
+  and @opened is none
+  and @best_match.winds is some(winds)
+  and winds != @season.winds()
 
 pub fn go_back_to_best() {
-  if @offers_best and @best_winds is some(winds) {
+  if @offers_best and @best_match.winds is some(winds) {
     replace_game(winds, "You're back at your best.")
   }
 }
@@ -222,13 +225,13 @@ task offer_to_undo {
   is_pressed = await toasts.show_with_button(notice, "Undo")
   if @discarded.take() is some(game) and is_pressed {
     @season = Season(@puzzle.answer.playa, winds: game.winds)
-    save_change(carried_best: game.best)
+    save_change(preferred_best: game.best)
   }
 }
 
-fn save_change(carried_best: List<Wind>? = none) {
+fn save_change(preferred_best: List<Wind>? = none) {
   forget_the_moment()
-  progress.record(@level.id, @puzzle, @season.winds(), carried_best)
+  progress.record(@level.id, @puzzle, @season.winds(), preferred_best)
 }
 
 // The playback, the open night, the hint and the offer to undo are all about a season that has just

@@ -73,7 +73,7 @@ view PondLink(level: Level, title: Str, on.pick) {
     on.click={on.pick()}
   >
     <b>{title}</b>
-    if progress.best_at(level.id) is some(best) {
+    if progress.best_at(level.id).score is some(best) {
       <span class="best"><small>"{best}%"</small> " " <Rating count={stars(best)}/></span>
     }
     <small>{level.note}</small>

@@ -44,8 +44,18 @@ pub fn Best.count(edit self, puzzle: Puzzle, winds: [Wind]) {
   self = Best { score, winds: winds.list() }
 }
 
-// Takes the best match that came with a link. Unlike a game that's played here, it wins a tie.
-pub fn Best.carry_in(edit self, puzzle: Puzzle, winds: [Wind]) {
+// The first version kept no winds with a best, but the game that it left may have them.
+pub fn Best.adopt(edit self, puzzle: Puzzle, left_winds: [Wind]) {
+  claim if old @score is some(before) { @score is some(now) and now >= before }
+  claim if winds_make_the_score(old self, puzzle) { winds_make_the_score(self, puzzle) }
+  claim if old @winds is not none { self == old self }
+
+  if @winds is none { @count(puzzle, left_winds) }
+}
+
+// Takes the best match that came with a link, or the one that a link displaced. Unlike a game
+// that's played here, it wins a tie.
+pub fn Best.prefer(edit self, puzzle: Puzzle, winds: [Wind]) {
   // A link can't cost the player a best score, or leave winds that don't make it.
   claim if old @score is some(before) { @score is some(now) and now >= before }
   claim if winds_make_the_score(old self, puzzle) { winds_make_the_score(self, puzzle) }

@@ -44,13 +44,26 @@ test "a best that's carried in takes the place of any but a higher one" {
   )
   var best = Best(puzzle, none, none)
   best.count(puzzle, winds_in(here.code))
-  best.carry_in(puzzle, winds_in(carried.code))
+  best.prefer(puzzle, winds_in(carried.code))
   expect best.score == kept.score and best.winds == winds_in(kept.code)
 }
 
 test "a higher best stays though it has no winds" {
   puzzle = Puzzle(numbered[0].recipe)
   var best = Best(puzzle, 86, none)
-  best.carry_in(puzzle, winds_in(Game.close.code))
+  best.prefer(puzzle, winds_in(Game.close.code))
   expect best.score == 86 and best.winds is none
+}
+
+test "a best adopts the game that was left with it only if it has no winds, and loses no score" {
+  puzzle = Puzzle(numbered[0].recipe)
+  (had, left, kept) = each<(Game, Game, Game?)>(
+    (Game.short, Game.close, Game.close),
+    (Game.short, Game.closer, Game.closer),
+    (Game.short, Game.short, none),
+    (Game.close, Game.closer, Game.close),
+  )
+  var best = Best(puzzle, 85, winds_in(had.code))
+  best.adopt(puzzle, winds_in(left.code))
+  expect best.score == (kept?.score else 85) and best.winds == kept.map(it => winds_in(it.code))
 }
