@@ -17,7 +17,7 @@ const first_aim = Wind { heading: :e, force: 2 }
 
 pub var level = level_in_address() else progress.first_without_a_star()
 pub var puzzle = Puzzle(@level.recipe)
-pub var season = Season(@puzzle.answer.playa, winds: progress.winds_at(@level.id) else [])
+pub var season = saved_season()
 
 // The aim for the next unplayed night, which waits while an earlier one is open.
 var next_aim = first_aim
@@ -29,11 +29,11 @@ pub live aim = @opened?.aim else @next_aim
 // What the ranger said about the season as it stands, or as it stood on the open night.
 pub var hint: Hint? = none
 
-// A game that has just been replaced at one press, and what the offer to undo that says. A link can
-// replace the best's winds too.
-data Discarded { winds: List<Wind>, best: List<Wind>? = none, notice: Text }
+// The way back to a game that has just been replaced at one press, and what its offer says. A
+// link's best displaces one that it ties, so the way back from a link has the best's winds too.
+data Undo { notice: Text, winds: List<Wind>, best: List<Wind>? = none }
 
-var discarded: Discarded? = none
+var undo: Undo? = none
 
 // Whether the sketch is laid over the pond.
 pub var is_tracing = true
@@ -97,8 +97,8 @@ pub fn address_of(pond: Level) -> Href { "?pond={pond.id}" }
 pub fn address_of_game() -> Href {
   link = as_link()
   winds = wind_code.encode(link.winds)
-  best_winds = link.best else return "?pond={@level.id}&game={winds}"
-  "?pond={@level.id}&game={winds}&best={wind_code.encode(best_winds)}"
+  best = link.best else return "?pond={@level.id}&game={winds}"
+  "?pond={@level.id}&game={winds}&best={wind_code.encode(best)}"
 }
 
 fn level_in_address() -> Level? { find_level(try router.query("pond")) }
@@ -107,7 +107,7 @@ task follow_address {
   restart on router.url
 
   if level_in_address() is some(wanted) {
-    if wanted.id != @level.id { open(wanted) }
+    if wanted.id != @level.id { go_to_pond(wanted) }
     await follow_game_link()
     return
   }
@@ -119,18 +119,21 @@ task follow_address {
   router.replace(address_of(@level))
 }
 
-fn open(wanted: Level) {
+fn season_of(winds: [Wind]) -> Season { Season(@puzzle.answer.playa, winds: winds) }
+fn saved_season() -> Season { season_of(progress.winds_at(@level.id) else []) }
+
+fn go_to_pond(wanted: Level) {
   @level = wanted
   @puzzle = Puzzle(wanted.recipe)
-  @season = Season(@puzzle.answer.playa, winds: progress.winds_at(wanted.id) else [])
+  @season = saved_season()
   @next_aim = first_aim
   forget_the_moment()
 }
 
 fn follow_game_link() {
-  (game_code, best_code) = (router.query("game"), router.query("best"))
-  if game_code is none and best_code is none { return }
-  if GameLink.read(game_code, best_code) is some(link) {
+  (game, best) = (router.query("game"), router.query("best"))
+  if game is none and best is none { return }
+  if GameLink.read(game, best) is some(link) {
     catch_up()
     if would_lose_nights(link) {
       // The offer to undo goes with its tab, which could be closed unseen.
@@ -152,23 +155,20 @@ fn would_lose_nights(link: GameLink) -> Bool {
 }
 
 fn carry_in(link: GameLink) {
-  before = as_link()
-  offers_undo = would_lose_nights(link)
-  @season = Season(@puzzle.answer.playa, winds: link.winds)
-  save_change(preferred_best: link.best)
-  if offers_undo {
-    @discarded = Discarded {
-      winds: before.winds,
-      best: before.best,
-      notice: "Your game has been carried over.",
-    }
+  way_back = if would_lose_nights(link) {
+    GameLink { winds, best } = as_link()
+    some(Undo { notice: "Your game has been carried over.", winds, best })
+  } else {
+    none
   }
+
+  replace_game(link.winds, preferred_best: link.best, way_back: way_back)
 }
 
 fn as_link() -> GameLink {
-  var sent = copy @best_match
-  sent.adopt(@puzzle, @season.winds())
-  GameLink { winds: @season.winds(), best: sent.winds }
+  var best = copy @best_match
+  best.adopt(@puzzle, @season.winds())
+  GameLink { winds: @season.winds(), best: best.winds }
 }
 
 live saved_winds = progress.winds_at(@level.id)
@@ -185,13 +185,13 @@ fn catch_up() {
   progress.refresh(@level.id)
   winds = @saved_winds else return
   if winds == @season.winds() { return }
-  @season = Season(@puzzle.answer.playa, winds: winds)
+  @season = season_of(winds)
   forget_the_moment()
 }
 
 pub fn start_over() {
   @next_aim = first_aim
-  replace_game([], "You've started over.")
+  replace_game([], way_back: Undo { notice: "You've started over.", winds: @season.winds() })
 }
 
 // This is a step of its own, so that the winds are checked only when the best changes.
@@ -205,27 +205,29 @@ pub live offers_best = @playback is none
 
 pub fn go_back_to_best() {
   if @offers_best and @best_match.winds is some(winds) {
-    replace_game(winds, "You're back at your best.")
+    way_back = Undo { notice: "You're back at your best.", winds: @season.winds() }
+    replace_game(winds, way_back: way_back)
   }
 }
 
-fn replace_game(winds: [Wind], notice: Str) {
-  before = @season.winds()
-  @season = Season(@puzzle.answer.playa, winds: winds)
-  save_change()
-  @discarded = Discarded { winds: before, notice }
+// Puts another game in this one's place, saves it, and offers the way back if there is one.
+// `preferred_best` takes the place of any best but a higher one.
+fn replace_game(winds: [Wind], preferred_best: List<Wind>? = none, way_back: Undo? = none) {
+  @season = season_of(winds)
+  save_change(preferred_best: preferred_best)
+  @undo = way_back
 }
 
 // Its ten seconds start afresh each time that the tab is shown.
 task offer_to_undo {
   run while tab.visible
-  restart on @discarded
+  restart on @undo
 
-  notice = @discarded?.notice else return
+  notice = @undo?.notice else return
   is_pressed = await toasts.show_with_button(notice, "Undo")
-  if @discarded.take() is some(game) and is_pressed {
-    @season = Season(@puzzle.answer.playa, winds: game.winds)
-    save_change(preferred_best: game.best)
+  if @undo.take() is some(before) and is_pressed {
+    // The earlier best wins a tie back, but a higher one that a link brought stays.
+    replace_game(before.winds, preferred_best: before.best)
   }
 }
 
@@ -240,7 +242,7 @@ fn forget_the_moment() {
   @playback = none
   @opened = none
   @hint = none
-  @discarded = none
+  @undo = none
 }
 
 pub fn open_night(night: Int) {
