@@ -12,7 +12,8 @@ import ./ice { paint_sheet }
 import ./mood { Mood }
 import ./sketch { paint_tracing }
 import ./sky { paint_sky }
-import ./stones { paint_letter, paint_stone, paint_strays, paint_strays_through, paint_trail }
+import ./stones { paint_letter, paint_stone, paint_trail }
+import ./strays { Strays, paint_strays_on_mud, paint_strays_on_stone }
 
 // The morning is `lead` ticks ahead of the picture, which lets things glide between ticks.
 pub data Scene {
@@ -51,35 +52,30 @@ pub fn paint_scene(canvas: HTMLCanvasElement, mud: HTMLCanvasElement, scene: Sce
   pixel = width / F64(max(canvas.client_width, 1))
   daylight = scene.mood.daylight
 
+  // The red comes as the water goes.
+  strays = Strays { spots: scene.strays.map(spot_of), opacity: 1.0 - scene.mood.water }
+
   paint_sunlight(pen, daylight)
   paint_water(pen, scene.pond, daylight, scene.mood.water)
   paint_sky(pen, daylight, scene.seconds)
   faded(pen, scene.mood.ice, () => paint_weather(pen, scene))
   for i, stone in scene.morning.stones { paint_trail(pen, stone, scene.stone_spot(i), daylight) }
   paint_tracing(pen, scene.traced, daylight, pixel)
-  letters = scene.morning.stones.map(stone => spot_of(stone.at))
-  faded(pen, 1.0 - scene.mood.water, () => paint_strays(pen, scene.strays, letters, pixel))
+  paint_strays_on_mud(pen, strays, scene.morning.stones, pixel)
   if scene.morning.tick == 0 {
     faded(pen, scene.mood.guides, () => paint_guides(pen, scene.morning, pixel))
   }
 
-  paint_stones(pen, scene, pixel)
+  paint_stones(pen, scene, strays, pixel)
 }
 
 // Stones are drawn large enough to overlap, so the boulders go underneath.
-fn paint_stones(pen: Pen, scene: Scene, pixel: F64) {
+fn paint_stones(pen: Pen, scene: Scene, strays: Strays, pixel: F64) {
   stones = scene.morning.stones
   for i in stones.sorted_indexes((a, b) => a.is_boulder() and not b.is_boulder()) {
     (stone, at) = (stones[i], scene.stone_spot(i))
     paint_stone(pen, stone, at, scene.mood.daylight, pixel)
-    if not scene.strays.is_empty() {
-      faded(
-        pen,
-        1.0 - scene.mood.water,
-        () => paint_strays_through(pen, scene.strays, stone, at, pixel),
-      )
-    }
-
+    paint_strays_on_stone(pen, strays, stone, at, pixel)
     paint_letter(pen, stone, at, pixel)
   }
 }

@@ -1,9 +1,8 @@
 // The stones, and the furrows that they leave in the mud.
 import browser
 import math { tau }
-import ../rules/point { Point }
 import ../rules/stone { Stone }
-import ./brush { Pen, add_line, fill, line, shape, stroke, write }
+import ./brush { Pen, fill, line, shape, stroke, write }
 import ./frame { Spot, at_angle, jitter, noise, spot_of }
 import ./light { Shades }
 
@@ -12,11 +11,17 @@ const rock_top = Shades { night: (92, 96, 122), dawn: (146, 106, 96), noon: (128
 const furrow = Shades { night: (10, 14, 34), dawn: (112, 76, 70), noon: (150, 110, 68) }
 const levee = Shades { night: (150, 164, 206), dawn: (250, 214, 196), noon: (255, 246, 224) }
 
-// The stones are drawn larger than life, so that their letters can be read.
-pub fn radius_of(stone: Stone) -> F64 { 1.25 + 0.115 * F64(stone.weight) }
+// In meters, whatever the size of the window. A stone's furrow goes by this.
+fn radius_of(stone: Stone) -> F64 { 1.25 + 0.115 * F64(stone.weight) }
+
+// The stones are drawn larger than life, and larger still on a small pond, so that their letters
+// can be read. `pixel` is the size of one of the screen's pixels, in meters.
+pub fn drawn_radius(stone: Stone, pixel: F64) -> F64 {
+  max(radius_of(stone), (4.5 + 0.3 * F64(stone.weight)) * pixel)
+}
 
 // Each stone has a color, for its letter and for its line in the sketch.
-pub fn color_of(stone: Stone, lightness: F64 = 0.86) -> Text {
+pub fn color_of(stone: Stone, lightness: F64) -> Text {
   "oklch({lightness} 0.13 {(Int(stone.name[0] - 'A') * 137 + 80) % 360})"
 }
 
@@ -30,26 +35,6 @@ pub fn paint_trail(pen: Pen, stone: Stone, at: Spot, daylight: F64) {
   stroke(pen, furrow.at(daylight, opacity: 0.66), width)
 }
 
-// Reddens the parts of the trails that are off the sketch. At each of the `letters`, it's wide
-// enough to show around that. `pixel` is the size of one of the screen's pixels, in meters.
-pub fn paint_strays(pen: Pen, points: [Point], letters: [Spot], pixel: F64) {
-  spots = points.map(spot_of)
-  size = letter_size(pixel)
-  redden(pen, spots, max(0.8, 4.0 * pixel))
-  covered = spots.filter(spot => letters.any(letter => (spot - letter).length() < 0.4 * size))
-  redden(pen, covered, max(1.3 * size, 15.0 * pixel))
-}
-
-fn redden(pen: Pen, spots: [Spot], width: F64) {
-  pen.begin_path()
-  for spot in spots { add_line(pen, [spot, spot + Spot { x: 0.01 }]) }
-  stroke(pen, "#cf3f2e", width)
-}
-
-fn drawn_radius(stone: Stone, pixel: F64) -> F64 {
-  max(radius_of(stone), (4.5 + 0.3 * F64(stone.weight)) * pixel)
-}
-
 // These are measured from the stone's middle.
 fn corners_of(stone: Stone, radius: F64) -> List<Spot> {
   seed = Int(stone.name[0]) + 100 * stone.weight
@@ -57,6 +42,10 @@ fn corners_of(stone: Stone, radius: F64) -> List<Spot> {
     at_angle(tau * (F64(i) + 0.3 * jitter(seed, i)) / 8.0)
       * (radius * (0.85 + 0.25 * noise(seed, i + 8)))
   })
+}
+
+pub fn drawn_outline(stone: Stone, at: Spot, pixel: F64) -> List<Spot> {
+  corners_of(stone, drawn_radius(stone, pixel)).map(corner => at + corner)
 }
 
 pub fn paint_stone(pen: Pen, stone: Stone, at: Spot, daylight: F64, pixel: F64) {
@@ -74,19 +63,7 @@ pub fn paint_stone(pen: Pen, stone: Stone, at: Spot, daylight: F64, pixel: F64) 
   fill(pen, rock_top.at(daylight))
 }
 
-// A whole stretch can lie under a stone, so its red shows through. That keeps within the stone's
-// edge, where there's no other stone's letter to hide.
-pub fn paint_strays_through(pen: Pen, points: [Point], stone: Stone, at: Spot, pixel: F64) {
-  radius = drawn_radius(stone, pixel)
-  beneath = points.filter(point => (spot_of(point) - at).length() < 1.5 * radius)
-  pen.save()
-  shape(pen, corners_of(stone, radius).map(corner => at + corner))
-  pen.clip()
-  paint_strays(pen, beneath, [at], pixel)
-  pen.restore()
-}
-
-fn letter_size(pixel: F64) -> F64 { max(1.7, 9.0 * pixel) }
+pub fn letter_size(pixel: F64) -> F64 { max(1.7, 9.0 * pixel) }
 
 pub fn paint_letter(pen: Pen, stone: Stone, at: Spot, pixel: F64) {
   middle = at + Spot { x: 0.06, y: -0.1 } * drawn_radius(stone, pixel)
