@@ -3,7 +3,7 @@
 header { display: flex; align-items: center; justify-content: space-between }
 
 .carry { display: flex; flex-wrap: wrap; align-items: end; gap: 8px 12px }
-.carry label { flex: 1 1 17rem }
+.carry :global(label) { flex: 1 1 17rem }
 .carry button { background: #262f55 }
 .carry button:hover { background: #323d6b }
 

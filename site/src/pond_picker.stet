@@ -8,7 +8,7 @@ import ./progress
 import ./rating { Rating }
 import ./rules/likeness { stars }
 import ./rules/levels { Level, daily, numbered, wild }
-import ./sharing { copy_link, link_to }
+import ./sharing { LinkField, shared_link }
 
 pub fn open_a_wild_pond() { router.push(game.address_of(wild(Random.below(1_000_000)))) }
 
@@ -47,21 +47,13 @@ pub view PondPicker(on.close) {
 }
 
 view LinkToGame() {
-  var link: Text? = none
-
-  action share() {
-    skip if running
-
-    address = link_to(game.address_of_game())
-    @link = address
-    await copy_link(address)
-  }
+  live shared = shared_link()
 
   <div class="carry">
-    <button on.click={share()}><Icon name={icons.link}/>"Link to this game"</button>
-    if @link is some(link) {
-      <label>"This link carries your game to another device" <input readonly value={link}/></label>
-    }
+    <button on.click={@shared.share(game.address_of_game())}>
+      <Icon name={icons.link}/>"Link to this game"
+    </button>
+    <LinkField label="This link carries your game to another device" shared={@shared}/>
   </div>
 }
 

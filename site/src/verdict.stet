@@ -5,7 +5,7 @@ import ./pond_picker { open_a_wild_pond }
 import ./rating { Rating }
 import ./rules/levels { challenge, level_after }
 import ./rules/likeness { Percent, stars }
-import ./sharing { copy_link, link_to }
+import ./sharing { LinkField, shared_link }
 
 table remark(stars: Int, has_strays: Bool) -> Str {
   3 | _     => "Stone for stone, that's the sketch."
@@ -15,16 +15,10 @@ table remark(stars: Int, has_strays: Bool) -> Str {
   _ | _     => "Fine trails, but not the ones in the sketch."
 }
 
+fn address_of_challenge() -> Href { game.address_of(challenge(game.level, game.season.winds())) }
+
 pub view Verdict(percent: Percent) {
-  var link: Text? = none
-
-  action share() {
-    skip if running
-
-    address = link_to(game.address_of(challenge(game.level, game.season.winds())))
-    @link = address
-    await copy_link(address)
-  }
+  live shared = shared_link()
 
   <section class="panel verdict" aria-label="The verdict">
     <header>
@@ -42,7 +36,9 @@ pub view Verdict(percent: Percent) {
     <div class="actions">
       <button on.click={game.replay()}><Icon name={icons.play}/>"Watch again"</button>
       <button on.click={game.start_over()}><Icon name={icons.rotate_ccw}/>"Start over"</button>
-      <button on.click={share()}><Icon name={icons.link}/>"Challenge a friend"</button>
+      <button on.click={@shared.share(address_of_challenge())}>
+        <Icon name={icons.link}/>"Challenge a friend"
+      </button>
       if level_after(game.level.id) is some(next) {
         <a class="button primary" href={game.address_of(next)}>
           "Next pond"<Icon name={icons.arrow_right}/>
@@ -53,8 +49,6 @@ pub view Verdict(percent: Percent) {
         </button>
       }
     </div>
-    if @link is some(link) {
-      <label>"This link has your trails as its sketch" <input readonly value={link}/></label>
-    }
+    <LinkField label="This link has your trails as its sketch" shared={@shared}/>
   </section>
 }
