@@ -11,6 +11,9 @@
   --soft: #a3aed0;
   --amber: #f5bd74;
   --clock-height: 0px;
+
+  /* This has to be the width and the height in src/paint/frame.stet, as layout.tests checks. */
+  --pond-shape: 114 / 92;
 }
 
 :root:has(#clock) { --clock-height: 50px }
@@ -23,7 +26,7 @@ h1, h2, h3 { font-family: var(--font-heading); font-weight: 500; letter-spacing:
 /* The pond is as large as the window's height allows, and the rest fits around it. */
 .page {
   --side: 380px;
-  --stage: max(560px, (100dvh - 168px) * 114 / 92);
+  --stage: max(560px, (100dvh - 168px) * var(--pond-shape));
   max-width: calc(var(--stage) + var(--side) + 48px);
   margin-inline: auto;
   padding: 0 16px 16px;
@@ -69,16 +72,26 @@ dialog h2 { font-size: 1.5rem }
    right under it. Under 560 pixels, there's no room for the two and a scroll bar side by side. */
 @media (max-width: 860px) and (orientation: portrait), (width < 560px) {
   :root {
-    --pond-height: clamp(162px, 100dvh - 256px - var(--clock-height), (100vw - 16px) * 92 / 114);
+    /* A pond that's 200 pixels wide is this high, to the next whole pixel. */
+    --least-pond-height: 162px;
+
+    /* The header above the pond, and the wind's controls under it as far as "Let it blow". */
+    --controls-height: 256px;
+    --pond-height: clamp(
+      var(--least-pond-height),
+      100dvh - var(--controls-height) - var(--clock-height),
+      (100vw - 16px) / (var(--pond-shape))
+    );
   }
 
   main { display: flex; flex-direction: column; gap: 10px }
-  .stage { width: min(100%, var(--pond-height) * 114 / 92); margin-inline: auto }
+  .stage { width: min(100%, var(--pond-height) * var(--pond-shape)); margin-inline: auto }
   .side-column { display: contents }
   .notebook { order: 1 }
 
   /* While there's a clock to slide, the pond stays at the top and the rest scrolls under it, if that
-     leaves room for the controls. */
+     leaves room for the controls. That takes --least-pond-height, --controls-height and
+     --clock-height. A media query can't read them, so 468 is their sum: 162 + 256 + 50. */
   @media (min-height: 468px) {
     :root:has(#clock) { scroll-padding-top: var(--pond-height) }
     main:has(#clock) .stage { position: sticky; top: 0; z-index: 1 }
@@ -87,7 +100,7 @@ dialog h2 { font-size: 1.5rem }
 
 /* In a short one, the controls are beside the pond, with the sketch under them. */
 @media (max-height: 620px) and (orientation: landscape) {
-  .page { --stage: calc((100dvh - 84px) * 114 / 92) }
+  .page { --stage: calc((100dvh - 84px) * var(--pond-shape)) }
   .notebook { order: 1 }
 }
 

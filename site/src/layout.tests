@@ -2,6 +2,7 @@
 import random
 import test_tabs { BrowserTab, css }
 import ./pages { answer_to, open_game, play, saved_game, store_game, time_shown, wind_shown }
+import ./paint/frame
 
 with test_tabs
 
@@ -41,6 +42,12 @@ test "a desktop and a phone, either way up, have as wide a pond as fits" {
     tab.resize(width, height)
     expect pond_width(tab).round() == pond
   }
+}
+
+test "the styles give the pond the shape that it's painted in" {
+  tab = open_game(window: each((1280, 800), (390, 844), (740, 360)))
+  box = tab.bounding_box(css("#pond"))
+  expect box.height.is_near(box.width * frame.height / frame.width, 0.1)
 }
 
 // The tightest sizes of each layout, and then drawn ones, which are mostly small.

@@ -1,6 +1,6 @@
 .stage { position: relative; grid-area: stage; overflow: hidden; border-radius: 14px; height: fit-content }
 
-canvas { display: block; width: 100%; aspect-ratio: 114 / 92 }
+canvas { display: block; width: 100%; aspect-ratio: var(--pond-shape) }
 canvas.aiming { cursor: crosshair; touch-action: none }
 
 h2 {
