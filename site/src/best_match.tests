@@ -1,15 +1,11 @@
 // A pond's best match, and "Back to my best".
 import json
-import random
 import test_tabs { wait }
 import ./pages {
   answer_to, back_to_best, below_its_best, best_in_ponds, change_night, go_to, logged, open_game,
   play, saved_for, text_of, winds_of,
 }
-import ./rules/levels
-import ./rules/puzzle
 import ./rules/wind { Wind }
-import ./rules/wind_code
 
 with test_tabs
 

@@ -6,9 +6,6 @@ import ./pages {
   answer_to, back_to_best, best_in_ponds, change_night, drawn_wind, go_to, logged, open_game, play,
   saved_game, store_game, text_of, winds_of, written,
 }
-import ./rules/levels
-import ./rules/puzzle
-import ./rules/wind
 import ./rules/wind_code
 
 with test_tabs

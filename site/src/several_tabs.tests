@@ -6,8 +6,6 @@ import ./pages {
   Stored, answer_to, best_in_ponds, drawn_wind, go_to, logged, open_game, play, save_of, saved_for,
   saved_game, store_game, stored_in, text_of, winds_of, written,
 }
-import ./rules/levels
-import ./rules/puzzle
 import ./rules/wind { Wind }
 import ./rules/wind_code
 
