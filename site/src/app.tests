@@ -65,6 +65,28 @@ test "a night can be played, and taken back, with the keyboard alone" {
   expect not tab.is_checked("Trace")
 }
 
+test "the README's game goes as it's shown there" {
+  set_time_limit(120s)
+  tab = open_game(address: "/?pond=1")
+  for (turn, points, change, units) in [
+    ("left", 8, "up", 3), ("right", 3, "down", 2), ("left", 4, "up", 0), ("right", 4, "up", 0),
+    ("left", 3, "up", 2),
+  ] {
+    for _ in 0..points { tab.press(turn) }
+    for _ in 0..units { tab.press(change) }
+    tab.press("b")
+    wait(7s)
+  }
+
+  expect logged(tab) == "W 5 | NNW 3 | WSW 3 | NNW 3 | W 5"
+  expect text_of(tab, "#score") == "99% match" and tab.count(css(".earned")) == 2
+  tab.press("h")
+  expect tab.has_text(css(".hint"), "Night 5 went differently. I'd go back to it.")
+  for key in ["5", "up", "b"] { tab.press(key) }
+  wait(7s)
+  expect text_of(tab, "#score") == "100% match" and tab.count(css(".earned")) == 3
+}
+
 test "a key that's held blows one wind" {
   tab = open_game()
   tab.key_down("b")
